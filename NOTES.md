@@ -1,0 +1,12 @@
+# Notes
+
+## Open questions
+- **Does a value fit if it's just past a field's end, but rounds back inside?** Here it does. A value is rounded first, and refused only if its nearest step isn't one that the field holds. So a field that ends at 511.75, in steps of 0.25, takes 511.8 and refuses 511.875.
+- **Should a view hold on to the frame?** A Stet record can't keep a writable borrow, so a view that held the bytes would have to copy them. Here a view holds only the field's description, and is given the caller's bytes at each call.
+
+## Rules that must always hold
+1. A value reads back as I wrote it, rounded to the field's nearest step, even the most negative one that the field holds.
+2. Setting a field leaves every other bit alone.
+3. A value that doesn't fit is refused, and my frame is unchanged. Every value that fits is accepted.
+4. A layout whose fields overlap, or run off the frame, is refused.
+5. Reading and setting work on my own bytes, and allocate nothing.

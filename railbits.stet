@@ -1,0 +1,3 @@
+// Typed views of the fields in a six-byte frame.
+
+pub module
