@@ -1,3 +1,112 @@
 // Typed views of the fields in a six-byte frame.
+//
+// Describe each field once, by adding it to a Layout. That returns the field's view, which reads
+// and sets it in place, in any frame that it's given.
+//
+// Bits are numbered from 0, the top bit of the first byte, to 47, the bottom bit of the last. A
+// field's most significant bit comes first, and a signed field is in two's complement.
 
 pub module
+
+pub const frame_size = 6
+pub const frame_bits = 8 * frame_size
+
+pub type Sign = unsigned | signed
+
+// Why a value was refused. It names the field by where it lies.
+pub data DoesNotFit { position: Int, width: Int }
+
+DoesNotFit is Shown {
+  fn text(self) -> Text {
+    "the value doesn't fit the {@width}-bit field at bit {@position}"
+  }
+}
+
+// A view of a whole number.
+pub type IntField { pub readonly position: Int, pub readonly width: Int, pub readonly sign: Sign }
+  where 0 <= position < frame_bits, 1 <= width <= frame_bits - position
+
+// The lowest value that the field holds.
+pub inline fn IntField.min(self) -> Int { -@sign_bit() }
+
+// The highest value that the field holds.
+pub inline fn IntField.max(self) -> Int { @mask() - @sign_bit() }
+
+pub inline fn IntField.get(self, frame: [u8]) -> Int {
+  require frame.size == frame_size
+
+  claim never allocates
+  tested claim result == @value_in(frame)
+
+  // Flipping the sign bit and then subtracting it extends the sign, with no branch.
+  bits = (load(frame) >> @shift()) & @mask()
+  (bits ^ @sign_bit()) - @sign_bit()
+}
+
+pub inline fn IntField.set(self, edit frame: [u8], value: Int) fails DoesNotFit {
+  require frame.size == frame_size
+
+  claim never allocates
+  tested claim succeeds == @holds(value)
+  tested claim if succeeds { @value_in(frame) == value } else { frame == old frame }
+  tested claim @others_are_unchanged(old frame, frame)
+
+  if value < @min() or value > @max() { fail DoesNotFit { position: @position, width: @width } }
+  @put(edit frame, value)
+}
+
+// Replaces the field's bits with the low bits of a value.
+inline fn IntField.put(self, edit frame: [u8], value: Int) {
+  require frame.size == frame_size
+
+  others = load(frame) & ~(@mask() <<% @shift())
+  store(edit frame, others | ((value & @mask()) <<% @shift()))
+}
+
+// How many of the frame's bits come after the field.
+inline fn IntField.shift(self) -> Int { frame_bits - @position - @width }
+
+inline fn IntField.mask(self) -> Int { (1 << @width) - 1 }
+
+// The value of the field's top bit if that's a sign, and otherwise 0.
+inline fn IntField.sign_bit(self) -> Int {
+  if @sign is :signed { 1 << (@width - 1) } else { 0 }
+}
+
+// A whole frame fits in a register, so a field that crosses bytes needs no special case.
+inline fn load(frame: [u8]) -> Int {
+  require frame.size == frame_size
+
+  (Int(frame.load_be32(0)) << 16) | Int(frame.load_be16(4))
+}
+
+inline fn store(edit frame: [u8], word: Int) {
+  require frame.size == frame_size
+
+  frame.store_be32(0, u32.wrap(word >> 16))
+  frame.store_be16(4, u16.wrap(word))
+}
+
+// The claims are written in terms of these definitions, which go a bit at a time and are never
+// compiled.
+
+pub spec fn bit_at(frame: [u8], bit: Int) -> Int { (Int(frame[bit / 8]) >> (7 - bit % 8)) % 2 }
+
+pub spec fn IntField.holds(self, value: Int) -> Bool {
+  count = 1 << @width
+  if @sign is :signed { -count <= 2 * value < count } else { 0 <= value < count }
+}
+
+// Each bit counts twice as much as the next, and a sign bit counts against the rest.
+pub spec fn IntField.value_in(self, frame: [u8]) -> Int {
+  range_list(0, @width).sum(i => {
+    worth = bit_at(frame, @position + i) * (1 << (@width - 1 - i))
+    if i == 0 and @sign is :signed { -worth } else { worth }
+  })
+}
+
+pub spec fn IntField.others_are_unchanged(self, before: [u8], after: [u8]) -> Bool {
+  every bit in 0..frame_bits {
+    @position <= bit < @position + @width or bit_at(after, bit) == bit_at(before, bit)
+  }
+}

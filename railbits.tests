@@ -1,0 +1,97 @@
+type Frame = [u8; frame_size]
+
+test "a signed field that straddles two bytes, worked by hand" {
+  field = IntField { position: 12, width: 8, sign: :signed }
+  var frame: Frame = [0x11, 0x22, 0x33, 0x44, 0x55, 0x66]
+  expect field.get(frame) == 0x23
+  field.set(edit frame, -128)
+  expect frame == [0x11, 0x28, 0x03, 0x44, 0x55, 0x66] and field.get(frame) == -128
+  field.set(edit frame, -2)
+  expect frame == [0x11, 0x2f, 0xe3, 0x44, 0x55, 0x66] and field.get(frame) == -2
+}
+
+test "a view edits the caller's buffer in place" {
+  field = IntField { position: 0, width: 48, sign: :signed }
+  var buffer = List.filled(8, u8(0))
+  field.set(edit buffer[1..7], -1)
+  expect buffer == [0, 0xff, 0xff, 0xff, 0xff, 0xff, 0xff, 0]
+}
+
+// The plain version spells a frame out as 48 binary digits, and cuts the field from that text.
+fn digits_of(frame: [u8]) -> Text { frame.map(byte => Int(byte).to_radix(2, 8)).join("") }
+
+fn plain_get(field: IntField, frame: [u8]) -> Int {
+  digits = digits_of(frame)[field.position..field.position + field.width]
+  number = digits.parse_digits(2) else panic("they're binary digits")
+  if field.sign is :signed and digits.starts_with("1") {
+    number - Int(2).pow(field.width)
+  } else {
+    number
+  }
+}
+
+fn plain_range(field: IntField) -> (Int, Int) {
+  count = Int(2).pow(field.width)
+  if field.sign is :signed { (-count / 2, count / 2 - 1) } else { (0, count - 1) }
+}
+
+// Returns the frame's digits once the value is set, or none if it doesn't fit.
+fn plain_set(field: IntField, frame: [u8], value: Int) -> Text? {
+  (lowest, highest) = plain_range(field)
+  if value < lowest or value > highest { return none }
+  number = if value < 0 { value + Int(2).pow(field.width) } else { value }
+  digits = digits_of(frame)
+  "{digits[..field.position]}{number.to_radix(2, field.width)}{digits[field.position + field.width..]}"
+}
+
+fn expect_plain_set(field: IntField, before: Frame, value: Int) {
+  var frame = copy before
+  if plain_set(field, before, value) is some(digits) {
+    field.set(edit frame, value)
+    expect digits_of(frame) == digits and field.get(frame) == value
+  } else {
+    expect field.set(edit frame, value) fails DoesNotFit {
+      position: field.position,
+      width: field.width,
+    }
+
+    expect frame == before
+  }
+}
+
+test "get and set match the plain version" (
+  field: IntField,
+  frame: Frame,
+  value: Int,
+  other: Frame,
+) {
+  expect field.get(frame) == plain_get(field, frame)
+  expect_plain_set(field, frame, value)
+
+  // Few generated values fit a narrow field, but one that's read from it does.
+  expect_plain_set(field, frame, plain_get(field, other))
+}
+
+test "every possible field, at both ends of its range and just past them" {
+  sign = each(Sign.all)
+  background = each(u8(0), 0xff)
+  for position in 0..frame_bits {
+    for width in 1..=frame_bits - position {
+      field = IntField { position, width, sign }
+      (lowest, highest) = plain_range(field)
+      expect field.min() == lowest and field.max() == highest
+      for value in [
+        Int.min_value(),
+        lowest - 1,
+        lowest,
+        -1,
+        0,
+        highest,
+        highest + 1,
+        Int.max_value(),
+      ] {
+        expect_plain_set(field, [background; frame_size], value)
+      }
+    }
+  }
+}
