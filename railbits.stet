@@ -22,6 +22,61 @@ DoesNotFit is Shown {
   }
 }
 
+// Why a field couldn't be added to a layout.
+pub type LayoutError =
+  | no_bits
+  | outside_frame
+  | overlap(Int)  // The first of its bits that another field has.
+
+LayoutError is Shown {
+  fn text(self) -> Text {
+    match self {
+      :no_bits => "a field has to be at least one bit wide"
+      :outside_frame => "a field has to lie within bits 0 to {frame_bits - 1}"
+      :overlap(bit) => "bit {bit} already belongs to another field"
+    }
+  }
+}
+
+// The fields of one kind of frame. A view can only come from a layout, so every view has been
+// checked against the others in its own.
+pub type Layout { taken: [Bool; frame_bits] }
+
+pub fn Layout.new() -> Layout {
+  claim every bit in 0..frame_bits { not result.is_taken(bit) }
+
+  Layout { taken: [false; frame_bits] }
+}
+
+// Adds a whole number.
+pub fn Layout.add_int(edit self, position: Int, width: Int, sign: Sign) -> IntField
+    fails LayoutError {
+  claim succeeds == (old self).has_room(position, width)
+  claim if succeeds {
+    result.position == position and result.width == width and result.sign == sign
+  }
+
+  claim if succeeds { @has_gained(old self, position, width) } else { identical(self, old self) }
+
+  field = @check_room(position, width, sign)
+  @occupy(field)
+  field
+}
+
+fn Layout.check_room(self, position: Int, width: Int, sign: Sign) -> IntField fails LayoutError {
+  if width < 1 { fail :no_bits }
+  if position < 0 or position > frame_bits - width { fail :outside_frame }
+  for bit in position..position + width {
+    if @taken[bit] { fail :overlap(bit) }
+  }
+
+  IntField { position, width, sign }
+}
+
+fn Layout.occupy(edit self, field: IntField) {
+  @taken[field.position..field.position + field.width].fill(true)
+}
+
 // A view of a whole number.
 pub type IntField { pub readonly position: Int, pub readonly width: Int, pub readonly sign: Sign }
   where 0 <= position < frame_bits, 1 <= width <= frame_bits - position
@@ -108,5 +163,21 @@ pub spec fn IntField.value_in(self, frame: [u8]) -> Int {
 pub spec fn IntField.others_are_unchanged(self, before: [u8], after: [u8]) -> Bool {
   every bit in 0..frame_bits {
     @position <= bit < @position + @width or bit_at(after, bit) == bit_at(before, bit)
+  }
+}
+
+pub spec fn Layout.is_taken(self, bit: Int) -> Bool { 0 <= bit < frame_bits and @taken[bit] }
+
+pub spec fn Layout.has_room(self, position: Int, width: Int) -> Bool {
+  width >= 1
+    and position >= 0
+    and position + width <= frame_bits
+    and every bit in position..position + width { not @is_taken(bit) }
+}
+
+// Whether the layout has all of the bits that it had before, and just these as well.
+pub spec fn Layout.has_gained(self, before: Layout, position: Int, width: Int) -> Bool {
+  every bit in 0..frame_bits {
+    @is_taken(bit) == (before.is_taken(bit) or position <= bit < position + width)
   }
 }

@@ -95,3 +95,49 @@ test "every possible field, at both ends of its range and just past them" {
     }
   }
 }
+
+test "fields may touch, but not overlap" {
+  var layout = Layout()
+  _ = layout.add_int(10, 8, :signed)
+  expect layout.add_int(17, 4, :unsigned) fails :overlap(17)
+  expect layout.add_int(7, 4, :unsigned) fails :overlap(10)
+  expect layout.add_int(12, 2, :unsigned) fails :overlap(12)
+  expect layout.add_int(0, 48, :unsigned) fails :overlap(10)
+  expect layout.add_int(0, 10, :unsigned) succeeds
+  expect layout.add_int(18, 30, :unsigned) succeeds
+}
+
+test "a field has to have bits, all of them in the frame" {
+  var layout = Layout()
+  expect layout.add_int(0, each(0, -1, Int.min_value()), :signed) fails :no_bits
+  expect layout.add_int(
+    each(41, 48, -1, Int.min_value(), Int.max_value()),
+    8,
+    :signed,
+  ) fails :outside_frame
+  expect layout.add_int(0, each(49, Int.max_value()), :signed) fails :outside_frame
+  expect layout.add_int(0, 48, :signed) succeeds
+}
+
+// The fields that are offered may clash, and each comes with a frame to take its value from.
+test "the fields that a layout accepts all keep their values" (offers: List<(IntField, Frame)>) {
+  var layout = Layout(), frame = [u8(0); frame_size], written = List<(IntField, Int)>()
+  for (offer, source) in offers {
+    is_clear = written.all(((other, _)) => {
+      other.position >= offer.position + offer.width
+        or offer.position >= other.position + other.width
+    })
+
+    if not is_clear {
+      expect layout.add_int(offer.position, offer.width, offer.sign) fails :overlap(_)
+      continue
+    }
+
+    field = layout.add_int(offer.position, offer.width, offer.sign)
+    value = plain_get(offer, source)
+    field.set(edit frame, value)
+    written.push((field, value))
+  }
+
+  expect written.all(((field, value)) => field.get(frame) == value)
+}
