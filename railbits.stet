@@ -27,6 +27,8 @@ pub type LayoutError =
   | no_bits
   | outside_frame
   | overlap(Int)  // The first of its bits that another field has.
+  | step_not_positive
+  | step_too_large  // Some of the field's values would overflow its Decimal type.
 
 LayoutError is Shown {
   fn text(self) -> Text {
@@ -34,6 +36,8 @@ LayoutError is Shown {
       :no_bits => "a field has to be at least one bit wide"
       :outside_frame => "a field has to lie within bits 0 to {frame_bits - 1}"
       :overlap(bit) => "bit {bit} already belongs to another field"
+      :step_not_positive => "a field's step has to be more than 0"
+      :step_too_large => "the field's range is too large for its type"
     }
   }
 }
@@ -61,6 +65,32 @@ pub fn Layout.add_int(edit self, position: Int, width: Int, sign: Sign) -> IntFi
   field = @check_room(position, width, sign)
   @occupy(field)
   field
+}
+
+// Adds a quantity that's stored as a count of steps. The step's type is the type of its values.
+pub fn Layout.add_scaled<Q: Decimal>(
+  edit self,
+  position: Int,
+  width: Int,
+  sign: Sign,
+  step: Q,
+) -> ScaledField<Q> fails LayoutError {
+  claim succeeds
+    == ((old self).has_room(position, width) and is_usable_step(step.units, width, sign))
+  claim if succeeds {
+    result.steps.position == position
+      and result.steps.width == width
+      and result.steps.sign == sign
+      and result.step == step
+  }
+
+  claim if succeeds { @has_gained(old self, position, width) } else { identical(self, old self) }
+
+  steps = @check_room(position, width, sign)
+  if step.units <= 0 { fail :step_not_positive }
+  if not steps.can_scale_by(step.units) { fail :step_too_large }
+  @occupy(steps)
+  ScaledField { steps, step }
 }
 
 fn Layout.check_room(self, position: Int, width: Int, sign: Sign) -> IntField fails LayoutError {
@@ -108,6 +138,63 @@ pub inline fn IntField.set(self, edit frame: [u8], value: Int) fails DoesNotFit 
 
   if value < @min() or value > @max() { fail DoesNotFit { position: @position, width: @width } }
   @put(edit frame, value)
+}
+
+// A view of a quantity, such as a speed, whose type Q is a Decimal. `steps` views the same bits as
+// the plain count that's stored.
+pub type ScaledField<Q: Decimal> { pub readonly steps: IntField, pub readonly step: Q }
+  where step.units > 0, steps.can_scale_by(step.units)
+
+// The lowest value that the field holds.
+pub inline fn ScaledField.min(self) -> Q { Q.units(@steps.min() * @step.units) }
+
+// The highest value that the field holds.
+pub inline fn ScaledField.max(self) -> Q { Q.units(@steps.max() * @step.units) }
+
+pub inline fn ScaledField.get(self, frame: [u8]) -> Q {
+  require frame.size == frame_size
+
+  claim never allocates
+  tested claim result.units == @steps.value_in(frame) * @step.units
+
+  Q.units(@steps.get(frame) * @step.units)
+}
+
+// Rounds the value to the nearest step, with ties going away from zero, and stores that. It fails,
+// and changes nothing, if the field doesn't hold that step.
+pub inline fn ScaledField.set(self, edit frame: [u8], value: Q) fails DoesNotFit {
+  require frame.size == frame_size
+
+  claim never allocates
+  tested claim succeeds == @steps.holds(rounded(value.units, @step.units))
+  tested claim if succeeds {
+    @steps.value_in(frame) == rounded(value.units, @step.units)
+  } else {
+    frame == old frame
+  }
+
+  tested claim @steps.others_are_unchanged(old frame, frame)
+
+  // Whatever the rule for ties, what's stored is never more than half a step from what was asked.
+  tested claim if succeeds {
+    -@step.units <= 2 * (@steps.value_in(frame) * @step.units - value.units) <= @step.units
+  }
+
+  @steps.set(edit frame, nearest_steps(value.units, @step.units))
+}
+
+// Works on the magnitude, so that one unsigned division serves both signs. A u64 has room for any
+// magnitude and half a step more.
+inline fn nearest_steps(units: Int, step: Int) -> Int {
+  require step > 0
+
+  magnitude = u64(max(i128(units), -i128(units)))
+  count = i128((magnitude + u64(step / 2)) / u64(step))
+  Int(if units < 0 { -count } else { count })
+}
+
+fn IntField.can_scale_by(self, step: Int) -> Bool {
+  @min().checked_mul(step) is not none and @max().checked_mul(step) is not none
 }
 
 // Replaces the field's bits with the low bits of a value.
@@ -163,6 +250,29 @@ pub spec fn IntField.value_in(self, frame: [u8]) -> Int {
 pub spec fn IntField.others_are_unchanged(self, before: [u8], after: [u8]) -> Bool {
   every bit in 0..frame_bits {
     @position <= bit < @position + @width or bit_at(after, bit) == bit_at(before, bit)
+  }
+}
+
+// The nearer of the two counts of steps that a value lies between, or the one that's farther from
+// zero if they're equally near.
+pub spec fn rounded(units: Int, step: Int) -> Int {
+  if step <= 0 { return 0 }
+  toward_zero = units / step
+  left_over = units - toward_zero * step
+  if 2 * left_over >= step {
+    toward_zero + 1
+  } else if -2 * left_over >= step {
+    toward_zero - 1
+  } else {
+    toward_zero
+  }
+}
+
+// Whether a step is positive, and a Decimal has room for every multiple that such a field holds.
+pub spec fn is_usable_step(step: Int, width: Int, sign: Sign) -> Bool {
+  step > 0 and 1 <= width <= frame_bits and match sign {
+    :signed => -(1 << (width - 1)) * step >= Int.min_value()
+    :unsigned => ((1 << width) - 1) * step <= Int.max_value()
   }
 }
 

@@ -141,3 +141,104 @@ test "the fields that a layout accepts all keep their values" (offers: List<(Int
 
   expect written.all(((field, value)) => field.get(frame) == value)
 }
+
+type Volts = Decimal(3)
+
+// Bits 4 to 11, so it runs from -32 to 31.75.
+fn quarter_volts() -> ScaledField<Volts> {
+  var layout = Layout()
+  layout.add_scaled(4, 8, :signed, Volts(0.25))
+}
+
+// Returns what reads back after a value is set, or none if it's refused.
+fn read_back(value: Volts) -> Volts? {
+  field = quarter_volts()
+  var frame = [u8(0); frame_size]
+  field.set(edit frame, value) catch DoesNotFit { .. } { return none }
+  field.get(frame)
+}
+
+test read_back {
+  1.25    => 1.25
+  1.374   => 1.25
+  1.376   => 1.5
+  -0.124  => 0
+
+  // Ties go away from zero.
+  0.125   => 0.25
+  0.375   => 0.5
+  -0.125  => -0.25
+  -0.375  => -0.5
+
+  // A value fits if its nearest step does.
+  -32     => -32
+  -32.124 => -32
+  -32.125 => none
+  31.874  => 31.75
+  31.875  => none
+}
+
+test "a scaled field stores a count of steps" {
+  field = quarter_volts()
+  var frame = [u8(0xff); frame_size]
+  field.set(edit frame, -32)
+  expect frame == [0xf8, 0x0f, 0xff, 0xff, 0xff, 0xff] and field.steps.get(frame) == -128
+  expect field.min() == -32 and field.max() == 31.75
+}
+
+test "a step that's refused takes no bits" {
+  var layout = Layout()
+  expect layout.add_scaled(0, 8, :signed, each(Volts(0), Volts(-0.5))) fails :step_not_positive
+  expect layout.add_scaled(0, 48, :signed, Volts.units(65_537)) fails :step_too_large
+  expect layout.add_scaled(0, 48, :unsigned, Volts.units(32_769)) fails :step_too_large
+  expect layout.add_scaled(0, 48, :unsigned, Volts.units(32_768)) succeeds
+  expect layout.add_scaled(47, 1, :unsigned, Volts(1)) fails :overlap(47)
+  expect layout.add_scaled(48, 1, :unsigned, Volts(1)) fails :outside_frame
+}
+
+test "the most negative value reads back, even if it's the most negative Decimal" {
+  (width, step) = each((48, 1 << 16), (2, 1 << 62))
+  var layout = Layout(), frame = [u8(0); frame_size]
+  field = layout.add_scaled(0, width, :signed, Volts.units(step))
+  field.set(edit frame, Volts.units(Int.min_value()))
+  expect field.get(frame).units == Int.min_value() and frame == [0x80, 0, 0, 0, 0, 0]
+}
+
+// The plain version leaves the rounding to the standard library.
+fn expect_plain_scaled_set(field: ScaledField<Volts>, before: Frame, units: Int) {
+  step = field.step.units
+  count = units.mul_div(1, step, :half_up) else panic("a quotient is no larger than its dividend")
+  var frame = copy before
+  if plain_set(field.steps, before, count) is some(digits) {
+    field.set(edit frame, Volts.units(units))
+    expect digits_of(frame) == digits and field.get(frame).units == count * step
+  } else {
+    expect field.set(edit frame, Volts.units(units)) fails DoesNotFit { .. }
+    expect frame == before
+  }
+}
+
+test "a scaled field matches the plain version" (
+  steps: IntField,
+  step: Int,
+  frame: Frame,
+  units: Int,
+) {
+  var layout = Layout()
+  field = layout.add_scaled(steps.position, steps.width, steps.sign, Volts.units(step)) catch _ {
+    (lowest, highest) = plain_range(steps)
+    expect step <= 0 or lowest.checked_mul(step) is none or highest.checked_mul(step) is none
+    return
+  }
+
+  expect field.get(frame).units == plain_get(steps, frame) * step
+  for value in [units, field.min().units, field.max().units, Int.min_value(), Int.max_value()] {
+    expect_plain_scaled_set(field, frame, value)
+  }
+}
+
+test "every value in and around a small field, with odd and even steps" {
+  var layout = Layout()
+  field = layout.add_scaled(6, each(1, 4), each(Sign.all), Volts.units(each(1..=7)))
+  for units in -120..=120 { expect_plain_scaled_set(field, [0xa5; frame_size], units) }
+}
