@@ -93,6 +93,15 @@ pub fn Layout.add_scaled<Q: Decimal>(
   ScaledField { steps, step }
 }
 
+// Adds a single bit that's on or off.
+pub fn Layout.add_flag(edit self, position: Int) -> Flag fails LayoutError {
+  claim succeeds == (old self).has_room(position, 1)
+  claim if succeeds { result.bit.position == position }
+  claim if succeeds { @has_gained(old self, position, 1) } else { identical(self, old self) }
+
+  Flag { bit: @add_int(position, 1, :unsigned) }
+}
+
 fn Layout.check_room(self, position: Int, width: Int, sign: Sign) -> IntField fails LayoutError {
   if width < 1 { fail :no_bits }
   if position < 0 or position > frame_bits - width { fail :outside_frame }
@@ -181,6 +190,29 @@ pub inline fn ScaledField.set(self, edit frame: [u8], value: Q) fails DoesNotFit
   }
 
   @steps.set(edit frame, nearest_steps(value.units, @step.units))
+}
+
+// A view of a Bool. `bit` views the same bit as 0 or 1.
+pub type Flag { pub readonly bit: IntField } where bit.width == 1, bit.sign is :unsigned
+
+pub inline fn Flag.get(self, frame: [u8]) -> Bool {
+  require frame.size == frame_size
+
+  claim never allocates
+  tested claim result == (bit_at(frame, @bit.position) == 1)
+
+  @bit.get(frame) == 1
+}
+
+// Both values fit, so this can't fail.
+pub inline fn Flag.set(self, edit frame: [u8], is_on: Bool) {
+  require frame.size == frame_size
+
+  claim never allocates
+  tested claim (bit_at(frame, @bit.position) == 1) == is_on
+  tested claim @bit.others_are_unchanged(old frame, frame)
+
+  @bit.put(edit frame, Int(is_on))
 }
 
 // Works on the magnitude, so that one unsigned division serves both signs. A u64 has room for any

@@ -242,3 +242,17 @@ test "every value in and around a small field, with odd and even steps" {
   field = layout.add_scaled(6, each(1, 4), each(Sign.all), Volts.units(each(1..=7)))
   for units in -120..=120 { expect_plain_scaled_set(field, [0xa5; frame_size], units) }
 }
+
+test "a flag is one bit, wherever it is" (before: Frame, is_on: Bool) {
+  var layout = Layout()
+  for position in 0..frame_bits {
+    flag = layout.add_flag(position)
+    var frame = copy before
+    expect flag.get(frame) == (digits_of(frame)[position] == '1')
+    flag.set(edit frame, is_on)
+    expect flag.get(frame) == is_on and plain_set(flag.bit, before, Int(is_on)) == digits_of(frame)
+  }
+
+  expect layout.add_flag(7) fails :overlap(7)
+  expect layout.add_flag(frame_bits) fails :outside_frame
+}

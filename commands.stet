@@ -1,0 +1,120 @@
+// The three commands: throttle, signal and turnout.
+//
+// Every frame starts with its kind, in bits 0 to 3, and the address of the decoder that it's for,
+// in bits 4 to 17. A view doesn't look at the kind, so ask `kind_of` before you read a frame that
+// came from elsewhere.
+
+pub module
+
+import ./railbits { Flag, IntField, Layout, ScaledField, frame_size }
+
+// Each quantity has its own type, so a speed can't be written to an angle. They have more places
+// than the fields' steps need, so that a value that was worked out is rounded by its field.
+pub type Kmh = Decimal(3)
+pub type Seconds = Decimal(3)
+pub type Percent = Decimal(3)
+pub type Degrees = Decimal(3)
+
+// No kind has the code 0, so a blank frame isn't a command.
+pub table Kind | code: Int {
+  throttle     | 1
+  signal       | 2
+  turnout      | 3
+}
+
+pub data Throttle {
+  address: IntField,
+  speed: ScaledField<Kmh>,     // A scale speed, which is negative in reverse.
+  ramp: ScaledField<Seconds>,  // How long to take to reach the speed.
+  headlight: Flag,
+  horn: Flag,
+  emergency_stop: Flag,
+}
+
+pub data Signal {
+  address: IntField,
+  red: Flag,
+  yellow: Flag,
+  green: Flag,
+  flashing: Flag,
+  speed_limit: ScaledField<Kmh>,     // What the speed indicator shows. It's dark at 0.
+  brightness: ScaledField<Percent>,  // How much brighter than usual the lamps are, or dimmer.
+}
+
+pub data Turnout {
+  address: IntField,
+  thrown: Flag,                  // Whether the diverging route is set.
+  trim: ScaledField<Degrees>,    // Moves the servo's end stop either way.
+  travel: ScaledField<Seconds>,  // How long the blades take to cross.
+}
+
+// These are worked out when the program is built, so a mistake in a layout stops the build.
+pub const throttle: Throttle = describe_throttle()
+pub const signal: Signal = describe_signal()
+pub const turnout: Turnout = describe_turnout()
+
+const header = describe_header()
+
+// Each command adds its fields to a copy of this layout, so none can overlap the header.
+type Header { layout: Layout, kind: IntField, address: IntField }
+
+fn describe_header() -> Header {
+  var layout = Layout()
+  kind = layout.add_int(position: 0, width: 4, sign: :unsigned)
+  address = layout.add_int(position: 4, width: 14, sign: :unsigned)
+  Header { layout, kind, address }
+}
+
+fn describe_throttle() -> Throttle {
+  var layout = header.layout
+  Throttle {
+    address: header.address,
+    speed: layout.add_scaled(position: 18, width: 12, sign: :signed, step: Kmh(0.25)),
+    ramp: layout.add_scaled(position: 30, width: 10, sign: :unsigned, step: Seconds(0.1)),
+    headlight: layout.add_flag(position: 40),
+    horn: layout.add_flag(position: 41),
+    emergency_stop: layout.add_flag(position: 42),
+  }
+}
+
+fn describe_signal() -> Signal {
+  var layout = header.layout
+  Signal {
+    address: header.address,
+    red: layout.add_flag(position: 18),
+    yellow: layout.add_flag(position: 19),
+    green: layout.add_flag(position: 20),
+    flashing: layout.add_flag(position: 21),
+    speed_limit: layout.add_scaled(position: 22, width: 6, sign: :unsigned, step: Kmh(5)),
+    brightness: layout.add_scaled(position: 28, width: 8, sign: :signed, step: Percent(0.5)),
+  }
+}
+
+fn describe_turnout() -> Turnout {
+  var layout = header.layout
+  Turnout {
+    address: header.address,
+    thrown: layout.add_flag(position: 18),
+    trim: layout.add_scaled(position: 19, width: 10, sign: :signed, step: Degrees(0.1)),
+    travel: layout.add_scaled(position: 29, width: 8, sign: :unsigned, step: Seconds(0.05)),
+  }
+}
+
+// Makes the frame a command of this kind, with every other bit zero.
+pub inline fn begin(edit frame: [u8], kind: Kind) {
+  require frame.size == frame_size
+
+  claim never allocates
+
+  frame.fill(0)
+  header.kind.set(edit frame, kind.code) catch _ { panic("every kind's code fits in four bits") }
+}
+
+// Returns none if the bytes aren't a frame's size, or have no known kind.
+pub inline fn kind_of(bytes: [u8]) -> Kind? {
+  claim never allocates
+
+  if bytes.size != frame_size { return none }
+  code = header.kind.get(bytes)
+  Kind.all.first_where(kind => kind.code == code)
+}
