@@ -1,0 +1,65 @@
+// Builds three commands side by side in one buffer, reads them back, and then describes a frame of
+// its own.
+import codec
+import railbits { DoesNotFit, Layout, ScaledField, frame_size }
+import railbits/commands { Degrees, signal, throttle, turnout }
+
+fn send_train_to_siding(edit buffer: [u8; 3 * frame_size]) {
+  edit points = buffer[..frame_size]
+  commands.begin(edit points, :turnout)
+  turnout.address.set(edit points, 7)
+  turnout.thrown.set(edit points, true)
+  turnout.trim.set(edit points, -2.5)
+
+  edit lamps = buffer[frame_size..2 * frame_size]
+  commands.begin(edit lamps, :signal)
+  signal.address.set(edit lamps, 12)
+  signal.yellow.set(edit lamps, true)
+  signal.speed_limit.set(edit lamps, 40)
+
+  edit engine = buffer[2 * frame_size..]
+  commands.begin(edit engine, :throttle)
+  throttle.address.set(edit engine, 4472)
+  throttle.speed.set(edit engine, -37.3)  // The nearest step is -37.25.
+}
+
+fn describe(frame: [u8]) -> Text {
+  kind = commands.kind_of(frame) else return "not a command"
+  match kind {
+    :throttle => "engine {throttle.address.get(frame)} runs at {throttle.speed.get(frame)} km/h"
+    :signal => "signal {signal.address.get(frame)} allows {signal.speed_limit.get(frame)} km/h"
+    :turnout => {
+      route = if turnout.thrown.get(frame) { "thrown" } else { "closed" }
+      "turnout {turnout.address.get(frame)} is {route}, trimmed by {turnout.trim.get(frame)} degrees"
+    }
+  }
+}
+
+type Rpm = Decimal(2)
+data Turntable { angle: ScaledField<Degrees>, rate: ScaledField<Rpm> }
+
+fn describe_turntable() -> Turntable {
+  var layout = Layout()
+  Turntable {
+    angle: layout.add_scaled(position: 3, width: 10, sign: :signed, step: Degrees(0.5)),
+    rate: layout.add_scaled(position: 13, width: 6, sign: :unsigned, step: Rpm(0.05)),
+  }
+}
+
+// If these fields overlapped, the program wouldn't build.
+const turntable: Turntable = describe_turntable()
+
+fn main() {
+  var buffer = [u8(0); 3 * frame_size]
+  send_train_to_siding(edit buffer)
+  for frame in buffer.chunks(frame_size) { Console.print("{codec.hex(frame)}  {describe(frame)}") }
+
+  var frame = [u8(0); frame_size]
+  turntable.angle.set(edit frame, -172.5)
+  turntable.rate.set(edit frame, 1.5)
+  Console.print("{codec.hex(frame)}  the turntable turns to {turntable.angle.get(frame)} degrees")
+
+  turntable.rate.set(edit frame, 33) catch DoesNotFit(refusal) {
+    Console.print("{codec.hex(frame)}  33 rpm is refused: {refusal}")
+  }
+}
