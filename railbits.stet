@@ -216,13 +216,13 @@ pub inline fn Flag.set(self, edit frame: [u8], is_on: Bool) {
 }
 
 // Works on the magnitude, so that one unsigned division serves both signs. A u64 has room for any
-// magnitude and half a step more.
+// magnitude and half a step more. The wraps only negate, and lose nothing, even for the lowest Int.
 inline fn nearest_steps(units: Int, step: Int) -> Int {
   require step > 0
 
-  magnitude = u64(max(i128(units), -i128(units)))
-  count = i128((magnitude + u64(step / 2)) / u64(step))
-  Int(if units < 0 { -count } else { count })
+  magnitude = if units < 0 { u64(0) -% u64.wrap(units) } else { u64.wrap(units) }
+  count = (magnitude + u64(step / 2)) / u64(step)
+  Int.wrap(if units < 0 { u64(0) -% count } else { count })
 }
 
 fn IntField.can_scale_by(self, step: Int) -> Bool {
