@@ -8,6 +8,8 @@
 
 pub module
 
+must not panic
+
 pub const frame_size = 6
 pub const frame_bits = 8 * frame_size
 
@@ -141,8 +143,9 @@ pub inline fn IntField.set(self, edit frame: [u8], value: Int) fails DoesNotFit 
   require frame.size == frame_size
 
   claim never allocates
-  tested claim succeeds == @holds(value)
-  tested claim if succeeds { @value_in(frame) == value } else { frame == old frame }
+  claim succeeds == @holds(value)
+  claim if fails { frame == old frame }
+  tested claim if succeeds { @value_in(frame) == value }
   tested claim @others_are_unchanged(old frame, frame)
 
   if value < @min() or value > @max() { fail DoesNotFit { position: @position, width: @width } }
@@ -175,13 +178,9 @@ pub inline fn ScaledField.set(self, edit frame: [u8], value: Q) fails DoesNotFit
   require frame.size == frame_size
 
   claim never allocates
-  tested claim succeeds == @steps.holds(rounded(value.units, @step.units))
-  tested claim if succeeds {
-    @steps.value_in(frame) == rounded(value.units, @step.units)
-  } else {
-    frame == old frame
-  }
-
+  claim succeeds == @steps.holds(rounded(value.units, @step.units))
+  claim if fails { frame == old frame }
+  tested claim if succeeds { @steps.value_in(frame) == rounded(value.units, @step.units) }
   tested claim @steps.others_are_unchanged(old frame, frame)
 
   // Whatever the rule for ties, what's stored is never more than half a step from what was asked.
@@ -220,8 +219,13 @@ pub inline fn Flag.set(self, edit frame: [u8], is_on: Bool) {
 inline fn nearest_steps(units: Int, step: Int) -> Int {
   require step > 0
 
+  claim result == rounded(units, step)
+  claim -step <= 2 * (result * step - units) <= step
+
   magnitude = if units < 0 { u64(0) -% u64.wrap(units) } else { u64.wrap(units) }
   count = (magnitude + u64(step / 2)) / u64(step)
+  prove Int(magnitude) == max(units, -units)
+  prove Int(count) == Int(magnitude) / step + Int(2 * (Int(magnitude) % step) >= step)
   Int.wrap(if units < 0 { u64(0) -% count } else { count })
 }
 
