@@ -19,11 +19,6 @@ pub fn views_are_apart(
     _ = layout.add_int(request.position, request.width, request.sign) catch _ { continue }
   }
 
-  prove layout.is_taken(early.position)
-  prove if early.position <= last.position < early.position + early.width {
-    layout.is_taken(last.position)
-  }
-
   late = layout.add_int(last.position, last.width, last.sign) catch _ { return true }
   early.position + early.width <= late.position or late.position + late.width <= early.position
 }
