@@ -10,3 +10,9 @@
 3. A value that doesn't fit is refused, and my frame is unchanged. Every value that fits is accepted.
 4. A layout whose fields overlap, or run off the frame, is refused.
 5. Reading and setting work on my own bytes, and allocate nothing.
+
+## Other rules that a user would notice
+- A step has to be more than 0, and small enough that every value of its field fits in the step's Decimal type. A step that no Decimal holds, such as a third, has to be approximated.
+- A layout needn't use every bit. A command's spare bits are zero after `begin`, and reading ignores them.
+- A refusal is about one `set`. Fields that were set before it stay set.
+- The commands only pack values. Any mix of a signal's lamps is allowed, and there's no checksum.

@@ -1,2 +1,93 @@
 # railbits
-Typed views that read and write signed, scaled fields directly inside a model railway's six-byte command frames.
+Typed views that read and write signed, scaled fields directly inside a model railway's six-byte command frames, even across byte boundaries. A view works on your own bytes, whether they're an array or six bytes of a larger buffer.
+
+Add it to a Stet program with `stet add PATH/TO/THIS/FOLDER rail/railbits`.
+
+```stet
+import rail/railbits { Layout, ScaledField, frame_size }
+
+type Kmh = Decimal(3)
+data Drive { speed: ScaledField<Kmh>, lights: railbits.Flag }
+
+fn describe_drive() -> Drive {
+  var layout = Layout()
+  Drive {
+    speed: layout.add_scaled(position: 4, width: 10, sign: :signed, step: Kmh(0.5)),
+    lights: layout.add_flag(position: 14),
+  }
+}
+
+// As it's a constant, fields that overlap or run off the end would stop the build.
+const drive: Drive = describe_drive()
+
+fn main() {
+  var frame = [u8(0); frame_size]
+  drive.speed.set(edit frame, -37.3)
+  drive.lights.set(edit frame, true)
+  Console.print("{drive.speed.get(frame)}")  // -37.500
+
+  drive.speed.set(edit frame, 300) catch refusal {
+    Console.print("{refusal}")  // the value doesn't fit the 10-bit field at bit 4
+  }
+}
+```
+
+| Describe a field by | Its view | Its values |
+|-|-|-|
+| `add_int(position, width, sign)` | `IntField` | Ints, from `min()` to `max()` |
+| `add_scaled(position, width, sign, step)` | `ScaledField<Q>` | Multiples of `step`, in its Decimal type Q, from `min()` to `max()` |
+| `add_flag(position)` | `Flag` | Bools |
+
+Every view has `get(frame)` and `set(edit frame, value)`. A bad field fails with a `LayoutError`, and a bad value with `DoesNotFit`. A frame that isn't exactly six bytes is the caller's bug, and panics.
+
+- **Bit order.** Bit 0 is the top bit of the first byte, and bit 47 the bottom bit of the last. A field's most significant bit comes first, and a signed field is in two's complement.
+- **Rounding.** A value goes to the nearest step, and a tie goes away from zero, so forward and reverse round alike. It's refused if the field doesn't hold that step.
+
+## The three commands
+```stet
+import rail/railbits/commands { throttle }
+
+fn main() {
+  var frame = [u8(0); 6]
+  commands.begin(edit frame, :throttle)  // This clears the frame, and sets its kind.
+  throttle.address.set(edit frame, 4472)
+  throttle.speed.set(edit frame, -37.3)
+  if commands.kind_of(frame) is some(:throttle) {
+    Console.print("{throttle.speed.get(frame)} km/h")  // -37.250 km/h
+  }
+}
+```
+A view doesn't look at a frame's kind, so ask `kind_of` first about bytes that came from elsewhere. It checks their size too.
+
+| Command | Field | Bits | Values | Step |
+|-|-|-|-|-|
+| all | the kind | 0–3 | 1 throttle, 2 signal, 3 turnout | |
+| | `address` | 4–17 | 0 to 16,383 | 1 |
+| `throttle` | `speed` | 18–29 | -512 to 511.75 km/h | 0.25 |
+| | `ramp` | 30–39 | 0 to 102.3 s | 0.1 |
+| | `headlight`, `horn`, `emergency_stop` | 40, 41, 42 | flags | |
+| `signal` | `red`, `yellow`, `green`, `flashing` | 18, 19, 20, 21 | flags | |
+| | `speed_limit` | 22–27 | 0 to 315 km/h | 5 |
+| | `brightness` | 28–35 | -64 to 63.5 % from the usual | 0.5 |
+| `turnout` | `thrown` | 18 | a flag | |
+| | `trim` | 19–28 | -51.2 to 51.1 degrees | 0.1 |
+| | `travel` | 29–36 | 0 to 12.75 s | 0.05 |
+
+## The demo and the benchmark
+    stet build demo/main.stet -o tmp/demo && tmp/demo
+    stet build bench/main.stet -o tmp/bench && tmp/bench
+
+The demo builds all three commands in one buffer. The benchmark does 100 million reads and writes of a scaled field in about 0.2 s, on one core of a server.
+
+## What's proved, and what's tested
+Proved:
+- A layout accepts a field exactly when it has at least one bit, lies inside the frame, overlaps no earlier field, and has a usable step if it's scaled. A field that's refused leaves the layout as it was.
+- A value is refused exactly when it doesn't fit, once it's rounded, and then the frame is unchanged.
+- Rounding picks the nearest step, with ties going away from zero.
+- A view's `get` and `set` never allocate, and never panic on a six-byte frame.
+
+For scaled fields, these are proved for the commands' Decimal types. The code is the same for any other.
+
+Only tested:
+- The shifts and masks: that a value reads back as it was written, and that setting a field leaves every other bit alone. They're compared with a plain version that works on binary digits, for every position, width and sign at both ends of its range, and on generated frames and values.
+- The commands' wire format, against frames that were worked out by hand.
