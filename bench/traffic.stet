@@ -1,0 +1,267 @@
+// Times a control program's traffic over one packed buffer: first the three commands, and then a
+// layout of its own that's only known at run time. The totals of what it read go to standard
+// output, and the times to the log.
+//
+//     traffic [FRAMES ROUNDS SEED]
+import railbits { IntField, Layout, ScaledField, frame_size }
+import random { Rng }
+import railbits/commands { Degrees, Kmh, Percent, Seconds, signal, throttle, turnout }
+
+type Order = throttle(ThrottleOrder) | signal(SignalOrder) | turnout(TurnoutOrder)
+
+data ThrottleOrder {
+  address: u16,
+  speed: Kmh,
+  ramp: Seconds,
+  headlight: Bool,
+  horn: Bool,
+  emergency_stop: Bool,
+}
+
+data SignalOrder {
+  address: u16,
+  red: Bool,
+  yellow: Bool,
+  green: Bool,
+  flashing: Bool,
+  speed_limit: Kmh,
+  brightness: Percent,
+}
+
+data TurnoutOrder { address: u16, thrown: Bool, trim: Degrees, travel: Seconds }
+
+type Reading = Decimal(3)
+
+data Sensors {
+  voltage: ScaledField<Reading>,
+  current: ScaledField<Reading>,
+  heat: ScaledField<Reading>,
+  tilt: ScaledField<Reading>,
+}
+
+data Sample { voltage: Reading, current: Reading, heat: Reading, tilt: Reading }
+
+// One value in a hundred is too large for its field.
+fn any_int(edit rng: Rng, field: IntField) -> u16 {
+  u16(rng.below(field.max() + 1) + if rng.chance(0.01) { field.max() + 1 } else { 0 })
+}
+
+// Most values lie between two steps, and one in a hundred is past one of the field's ends.
+fn any_value<Q: Decimal>(edit rng: Rng, field: ScaledField<Q>) -> Q {
+  (lowest, highest) = (field.min().units, field.max().units)
+  if not rng.chance(0.01) { return Q.units(rng.between(lowest, highest)) }
+  excess = field.step.units + rng.below(highest - lowest)
+  Q.units(if rng.chance(0.5) { highest + excess } else { lowest - excess })
+}
+
+fn any_order(edit rng: Rng) -> Order {
+  address = any_int(edit rng, throttle.address)
+  match rng.below(10) {
+    0..=6 => :throttle(ThrottleOrder {
+      address,
+      speed: any_value(edit rng, throttle.speed),
+      ramp: any_value(edit rng, throttle.ramp),
+      headlight: rng.chance(0.5),
+      horn: rng.chance(0.5),
+      emergency_stop: rng.chance(0.5),
+    })
+    7..=8 => :signal(SignalOrder {
+      address,
+      red: rng.chance(0.5),
+      yellow: rng.chance(0.5),
+      green: rng.chance(0.5),
+      flashing: rng.chance(0.5),
+      speed_limit: any_value(edit rng, signal.speed_limit),
+      brightness: any_value(edit rng, signal.brightness),
+    })
+    else => :turnout(TurnoutOrder {
+      address,
+      thrown: rng.chance(0.5),
+      trim: any_value(edit rng, turnout.trim),
+      travel: any_value(edit rng, turnout.travel),
+    })
+  }
+}
+
+// The fields lie end to end. Each is more than eight bits wide, so it crosses a byte boundary.
+fn any_sensors(edit rng: Rng) -> Sensors {
+  var layout = Layout(), position = rng.between(1, 3), fields = List<ScaledField<Reading>>()
+  for index in 0..4 {
+    width = rng.between(9, 11)
+    step = Reading.units(rng.between(2, 1000))
+    fields.push(layout.add_scaled(position, width, railbits.Sign.all[index % 2], step))
+    position += width
+  }
+
+  Sensors { voltage: fields[0], current: fields[1], heat: fields[2], tilt: fields[3] }
+}
+
+fn any_sample(edit rng: Rng, sensors: Sensors) -> Sample {
+  Sample {
+    voltage: any_value(edit rng, sensors.voltage),
+    current: any_value(edit rng, sensors.current),
+    heat: any_value(edit rng, sensors.heat),
+    tilt: any_value(edit rng, sensors.tilt),
+  }
+}
+
+// Returns how many values were refused.
+fn write_commands(edit buffer: [u8], orders: [Order]) -> Int {
+  var refused = 0
+  for index, order in orders {
+    edit frame = buffer[index * frame_size..(index + 1) * frame_size]
+    match order {
+      :throttle(wanted) => {
+        commands.begin(edit frame, :throttle)
+        throttle.address.set(edit frame, wanted.address) catch _ { refused += 1 }
+        throttle.speed.set(edit frame, wanted.speed) catch _ { refused += 1 }
+        throttle.ramp.set(edit frame, wanted.ramp) catch _ { refused += 1 }
+        throttle.headlight.set(edit frame, wanted.headlight)
+        throttle.horn.set(edit frame, wanted.horn)
+        throttle.emergency_stop.set(edit frame, wanted.emergency_stop)
+      }
+      :signal(wanted) => {
+        commands.begin(edit frame, :signal)
+        signal.address.set(edit frame, wanted.address) catch _ { refused += 1 }
+        signal.red.set(edit frame, wanted.red)
+        signal.yellow.set(edit frame, wanted.yellow)
+        signal.green.set(edit frame, wanted.green)
+        signal.flashing.set(edit frame, wanted.flashing)
+        signal.speed_limit.set(edit frame, wanted.speed_limit) catch _ { refused += 1 }
+        signal.brightness.set(edit frame, wanted.brightness) catch _ { refused += 1 }
+      }
+      :turnout(wanted) => {
+        commands.begin(edit frame, :turnout)
+        turnout.address.set(edit frame, wanted.address) catch _ { refused += 1 }
+        turnout.thrown.set(edit frame, wanted.thrown)
+        turnout.trim.set(edit frame, wanted.trim) catch _ { refused += 1 }
+        turnout.travel.set(edit frame, wanted.travel) catch _ { refused += 1 }
+      }
+    }
+  }
+
+  refused
+}
+
+// Returns the total of every field.
+fn read_commands(buffer: [u8]) -> Int {
+  var total = 0
+  for frame in buffer.chunks(frame_size) {
+    kind = commands.kind_of(frame) else panic("every frame was begun")
+    total += match kind {
+      :throttle => throttle.address.get(frame)
+        + throttle.speed.get(frame).units
+        + throttle.ramp.get(frame).units
+        + Int(throttle.headlight.get(frame))
+        + Int(throttle.horn.get(frame))
+        + Int(throttle.emergency_stop.get(frame))
+      :signal => signal.address.get(frame)
+        + Int(signal.red.get(frame))
+        + Int(signal.yellow.get(frame))
+        + Int(signal.green.get(frame))
+        + Int(signal.flashing.get(frame))
+        + signal.speed_limit.get(frame).units
+        + signal.brightness.get(frame).units
+      :turnout => turnout.address.get(frame)
+        + Int(turnout.thrown.get(frame))
+        + turnout.trim.get(frame).units
+        + turnout.travel.get(frame).units
+    }
+  }
+
+  total
+}
+
+// Returns how many of the new speeds were refused.
+fn change_speeds(edit buffer: [u8], change: Kmh) -> Int {
+  var refused = 0
+  for at in 0..buffer.size by frame_size {
+    edit frame = buffer[at..at + frame_size]
+    if commands.kind_of(frame) is some(:throttle) {
+      throttle.speed.set(edit frame, throttle.speed.get(frame) + change) catch _ { refused += 1 }
+    }
+  }
+
+  refused
+}
+
+// Returns how many values were refused.
+fn write_samples(edit buffer: [u8], sensors: Sensors, samples: [Sample]) -> Int {
+  var refused = 0
+  for index, sample in samples {
+    edit frame = buffer[index * frame_size..(index + 1) * frame_size]
+    sensors.voltage.set(edit frame, sample.voltage) catch _ { refused += 1 }
+    sensors.current.set(edit frame, sample.current) catch _ { refused += 1 }
+    sensors.heat.set(edit frame, sample.heat) catch _ { refused += 1 }
+    sensors.tilt.set(edit frame, sample.tilt) catch _ { refused += 1 }
+  }
+
+  refused
+}
+
+// Returns the total of every field.
+fn read_samples(buffer: [u8], sensors: Sensors) -> Int {
+  var total = Reading(0)
+  for frame in buffer.chunks(frame_size) {
+    total += sensors.voltage.get(frame)
+      + sensors.current.get(frame)
+      + sensors.heat.get(frame)
+      + sensors.tilt.get(frame)
+  }
+
+  total.units
+}
+
+// One of a round's passes over the buffer, with its answers and times added up over all rounds.
+type Pass { name: Text, total: Int = 0, elapsed: Duration = 0s }
+
+fn Pass.run(edit self, work: fn() -> Int) {
+  start = Clock.monotonic()
+  @total += work()
+  @elapsed += Clock.monotonic() - start
+}
+
+fn main() -> u8 {
+  args = Env.args()
+  numbers: List<Int> = if args.is_empty() {
+    [100_000, 500, 1]
+  } else {
+    args.map(arg => arg.parse_digits(10) else -1)
+  }
+
+  if numbers.size != 3 or numbers.has(-1) {
+    Log.line("usage: traffic [FRAMES ROUNDS SEED]")
+    return 2
+  }
+
+  (frame_count, rounds) = (numbers[0], numbers[1])
+  var rng = random.new(numbers[2])
+  sensors = any_sensors(edit rng)
+  orders = List.filled_by(frame_count, _ => any_order(edit rng))
+  samples = List.filled_by(frame_count, _ => any_sample(edit rng, sensors))
+
+  var buffer = List.filled(frame_count * frame_size, u8(0))
+  var passes = [
+    Pass { name: "write commands" },
+    Pass { name: "read commands" },
+    Pass { name: "change speeds" },
+    Pass { name: "write samples" },
+    Pass { name: "read samples" },
+  ]
+
+  for round in 0..rounds {
+    change = Kmh.units(if round % 2 == 0 { 10_100 } else { -10_100 })
+    passes[0].run(() => write_commands(edit buffer, orders))
+    passes[1].run(() => read_commands(buffer))
+    passes[2].run(() => change_speeds(edit buffer, change))
+    passes[3].run(() => write_samples(edit buffer, sensors, samples))
+    passes[4].run(() => read_samples(buffer, sensors))
+  }
+
+  for pass in passes {
+    Console.print("{pass.name}: {pass.total}")
+    Log.line("{pass.name} took {pass.elapsed.ms()} ms")
+  }
+
+  0
+}
