@@ -53,16 +53,19 @@ pub const throttle: Throttle = describe_throttle()
 pub const signal: Signal = describe_signal()
 pub const turnout: Turnout = describe_turnout()
 
+const kind_width = 4
 const header = describe_header()
 
 // Each command adds its fields to a copy of this layout, so none can overlap the header.
-type Header { layout: Layout, kind: IntField, address: IntField }
+type Header { layout: Layout, address: IntField }
 
 fn describe_header() -> Header {
   var layout = Layout()
-  kind = layout.add_int(position: 0, width: 4, sign: :unsigned)
+
+  // The kind has no view, since `begin` and `kind_of` are faster without one.
+  _ = layout.add_int(position: 0, width: kind_width, sign: :unsigned)
   address = layout.add_int(position: 4, width: 14, sign: :unsigned)
-  Header { layout, kind, address }
+  Header { layout, address }
 }
 
 fn describe_throttle() -> Throttle {
@@ -106,8 +109,9 @@ pub inline fn begin(edit frame: [u8], kind: Kind) {
 
   claim never allocates
 
-  frame.fill(0)
-  header.kind.set(edit frame, kind.code) catch _ { panic("every kind's code fits in four bits") }
+  // `fill` would be a call, and the next `set` would have to wait for its stores.
+  frame.store_be32(0, u32(kind.code << (32 - kind_width)))
+  frame.store_be16(4, 0)
 }
 
 // Returns none if the bytes aren't a frame's size, or have no known kind.
@@ -115,6 +119,6 @@ pub inline fn kind_of(bytes: [u8]) -> Kind? {
   claim never allocates
 
   if bytes.size != frame_size { return none }
-  code = header.kind.get(bytes)
+  code = Int(bytes[0] >> (8 - kind_width))
   Kind.all.first_where(kind => kind.code == code)
 }

@@ -68,3 +68,11 @@ test "other bytes have no kind" {
   expect kind_of([each(u8(0x00), 0x0f, 0x40, 0x90, 0xff), 0, 0, 0, 0, 0]) is none
   expect kind_of(List.filled(each(0, 5, 7), u8(0x10))) is none
 }
+
+test "a frame's kind depends only on its first four bits" {
+  kinds: List<Kind?> = [none, :throttle, :signal, :turnout]
+  for first in 0..256 {
+    expected = if first / 16 < kinds.size { kinds[first / 16] } else { none }
+    expect kind_of([u8(first), 0xff, 0xff, 0xff, 0xff, 0xff]) == expected
+  }
+}
