@@ -148,8 +148,9 @@ pub inline fn IntField.set(self, edit frame: [u8], value: Int) fails DoesNotFit 
   tested claim if succeeds { @value_in(frame) == value }
   tested claim @others_are_unchanged(old frame, frame)
 
+  slot = @slot()
   if value < @min() or value > @max() { fail DoesNotFit { position: @position, width: @width } }
-  @put(edit frame, value)
+  slot.fill(edit frame, u64.wrap(value) <<% (64 - @position - @width))
 }
 
 // A view of a quantity, such as a speed, whose type Q is a Decimal. `steps` views the same bits as
@@ -211,7 +212,8 @@ pub inline fn Flag.set(self, edit frame: [u8], is_on: Bool) {
   tested claim (bit_at(frame, @bit.position) == 1) == is_on
   tested claim @bit.others_are_unchanged(old frame, frame)
 
-  @bit.put(edit frame, Int(is_on))
+  (at, shift) = (@bit.position >> 3, 7 - (@bit.position & 7))
+  frame[at] = (frame[at] & ~(u8(1) << shift)) | (u8(Int(is_on)) << shift)
 }
 
 // Works on the magnitude, so that one unsigned division serves both signs. A u64 has room for any
@@ -233,22 +235,52 @@ fn IntField.can_scale_by(self, step: Int) -> Bool {
   @min().checked_mul(step) is not none and @max().checked_mul(step) is not none
 }
 
-// Replaces the field's bits with the low bits of a value.
-inline fn IntField.put(self, edit frame: [u8], value: Int) {
+// Where a field's bits lie in memory, as little-endian masks of a frame's first four bytes (its
+// head) and its last two (its tail). So a write swaps only the value's bytes, and not the frame's.
+// Every number is written in these same two pieces, since a load has to wait for a recent store
+// that holds only some of its bytes.
+type Slot { mask: u64, rest_of_head: u32, rest_of_tail: u16, reaches_tail: Bool }
+
+// Call this before any test that can fail, so that a caller's loop only works it out once.
+inline fn IntField.slot(self) -> Slot {
+  mask = ((u64.max_value() <<% hoistable(64 - @width)) >> hoistable(@position)).swap_bytes()
+  Slot {
+    mask,
+    rest_of_head: ~u32.wrap(mask),
+    rest_of_tail: ~u16.wrap(mask >> 32),
+    reaches_tail: @position + @width > 32,
+  }
+}
+
+// Copies the field's bits from a word whose top 48 bits stand for a frame, and ignores the others.
+inline fn Slot.fill(self, edit frame: [u8], word: u64) {
   require frame.size == frame_size
 
-  others = load(frame) & ~(@mask() <<% @shift())
-  store(edit frame, others | ((value & @mask()) <<% @shift()))
+  bits = word.swap_bytes() & @mask
+  frame.store_le32(0, (frame.load_le32(0) & @rest_of_head) | u32.wrap(bits))
+  if @reaches_tail {
+    frame.store_le16(4, (frame.load_le16(4) & @rest_of_tail) | u16.wrap(bits >> 32))
+  }
+}
+
+// The mask changes nothing, but without it the compiler won't move a shift by a variable out of a
+// caller's loop.
+inline fn hoistable(shift: Int) -> Int {
+  require 0 <= shift < 64
+
+  claim result == shift
+
+  shift & 63
 }
 
 // How many of the frame's bits come after the field.
 inline fn IntField.shift(self) -> Int { frame_bits - @position - @width }
 
-inline fn IntField.mask(self) -> Int { (1 << @width) - 1 }
+inline fn IntField.mask(self) -> Int { (1 << hoistable(@width)) - 1 }
 
 // The value of the field's top bit if that's a sign, and otherwise 0.
 inline fn IntField.sign_bit(self) -> Int {
-  if @sign is :signed { 1 << (@width - 1) } else { 0 }
+  if @sign is :signed { 1 << hoistable(@width - 1) } else { 0 }
 }
 
 // A whole frame fits in a register, so a field that crosses bytes needs no special case.
@@ -256,13 +288,6 @@ inline fn load(frame: [u8]) -> Int {
   require frame.size == frame_size
 
   (Int(frame.load_be32(0)) << 16) | Int(frame.load_be16(4))
-}
-
-inline fn store(edit frame: [u8], word: Int) {
-  require frame.size == frame_size
-
-  frame.store_be32(0, u32.wrap(word >> 16))
-  frame.store_be16(4, u16.wrap(word))
 }
 
 // The claims are written in terms of these definitions, which go a bit at a time and are never
