@@ -134,9 +134,10 @@ pub inline fn IntField.get(self, frame: [u8]) -> Int {
   claim never allocates
   tested claim result == @value_in(frame)
 
-  // Flipping the sign bit and then subtracting it extends the sign, with no branch.
-  bits = (load(frame) >> @shift()) & @mask()
-  (bits ^ @sign_bit()) - @sign_bit()
+  // Shifting the field up to the top and back down extends its sign. The mask undoes that if it has
+  // none.
+  kept = if @sign is :signed { -1 } else { @mask() }
+  ((load(frame) <<% @position) >> (64 - @width)) & kept
 }
 
 pub inline fn IntField.set(self, edit frame: [u8], value: Int) fails DoesNotFit {
@@ -201,7 +202,7 @@ pub inline fn Flag.get(self, frame: [u8]) -> Bool {
   claim never allocates
   tested claim result == (bit_at(frame, @bit.position) == 1)
 
-  @bit.get(frame) == 1
+  (frame[@byte()] >> @shift()) & 1 != 0
 }
 
 // Both values fit, so this can't fail.
@@ -212,9 +213,13 @@ pub inline fn Flag.set(self, edit frame: [u8], is_on: Bool) {
   tested claim (bit_at(frame, @bit.position) == 1) == is_on
   tested claim @bit.others_are_unchanged(old frame, frame)
 
-  (at, shift) = (@bit.position >> 3, 7 - (@bit.position & 7))
-  frame[at] = (frame[at] & ~(u8(1) << shift)) | (u8(Int(is_on)) << shift)
+  frame[@byte()] = (frame[@byte()] & ~(u8(1) << @shift())) | (u8(Int(is_on)) << @shift())
 }
+
+inline fn Flag.byte(self) -> Int { @bit.position >> 3 }
+
+// How many of its byte's bits come after the flag.
+inline fn Flag.shift(self) -> Int { 7 - (@bit.position & 7) }
 
 // Works on the magnitude, so that one unsigned division serves both signs. A u64 has room for any
 // magnitude and half a step more. The wraps only negate, and lose nothing, even for the lowest Int.
@@ -273,9 +278,6 @@ inline fn hoistable(shift: Int) -> Int {
   shift & 63
 }
 
-// How many of the frame's bits come after the field.
-inline fn IntField.shift(self) -> Int { frame_bits - @position - @width }
-
 inline fn IntField.mask(self) -> Int { (1 << hoistable(@width)) - 1 }
 
 // The value of the field's top bit if that's a sign, and otherwise 0.
@@ -283,11 +285,11 @@ inline fn IntField.sign_bit(self) -> Int {
   if @sign is :signed { 1 << hoistable(@width - 1) } else { 0 }
 }
 
-// A whole frame fits in a register, so a field that crosses bytes needs no special case.
+// Returns the frame as a word's top 48 bits, so a field that crosses bytes needs no special case.
 inline fn load(frame: [u8]) -> Int {
   require frame.size == frame_size
 
-  (Int(frame.load_be32(0)) << 16) | Int(frame.load_be16(4))
+  Int.wrap((u64(frame.load_be32(0)) << 32) | u64(u32(frame.load_le16(4)).swap_bytes()))
 }
 
 // The claims are written in terms of these definitions, which go a bit at a time and are never
