@@ -149,9 +149,8 @@ pub inline fn IntField.set(self, edit frame: [u8], value: Int) fails DoesNotFit 
   tested claim if succeeds { @value_in(frame) == value }
   tested claim @others_are_unchanged(old frame, frame)
 
-  slot = @slot()
-  if value < @min() or value > @max() { fail DoesNotFit { position: @position, width: @width } }
-  slot.fill(edit frame, u64.wrap(value) <<% (64 - @position - @width))
+  if value < @min() or value > @max() { fail @refusal() }
+  @put(edit frame, u64.wrap(value) <<% (64 - @position - @width))
 }
 
 // A view of a quantity, such as a speed, whose type Q is a Decimal. `steps` views the same bits as
@@ -240,31 +239,21 @@ fn IntField.can_scale_by(self, step: Int) -> Bool {
   @min().checked_mul(step) is not none and @max().checked_mul(step) is not none
 }
 
-// Where a field's bits lie in memory, as little-endian masks of a frame's first four bytes (its
-// head) and its last two (its tail). So a write swaps only the value's bytes, and not the frame's.
-// Every number is written in these same two pieces, since a load has to wait for a recent store
-// that holds only some of its bytes.
-type Slot { mask: u64, rest_of_head: u32, rest_of_tail: u16, reaches_tail: Bool }
-
-// Call this before any test that can fail, so that a caller's loop only works it out once.
-inline fn IntField.slot(self) -> Slot {
-  mask = ((u64.max_value() <<% hoistable(64 - @width)) >> hoistable(@position)).swap_bytes()
-  Slot {
-    mask,
-    rest_of_head: ~u32.wrap(mask),
-    rest_of_tail: ~u16.wrap(mask >> 32),
-    reaches_tail: @position + @width > 32,
-  }
-}
+inline fn IntField.refusal(self) -> DoesNotFit { DoesNotFit { position: @position, width: @width } }
 
 // Copies the field's bits from a word whose top 48 bits stand for a frame, and ignores the others.
-inline fn Slot.fill(self, edit frame: [u8], word: u64) {
+//
+// It swaps the word's bytes, so that it needn't swap the frame's and swap them back. Every number
+// is written in the same two pieces, since a load has to wait for a recent store that holds only
+// some of its bytes.
+inline fn IntField.put(self, edit frame: [u8], word: u64) {
   require frame.size == frame_size
 
-  bits = word.swap_bytes() & @mask
-  frame.store_le32(0, (frame.load_le32(0) & @rest_of_head) | u32.wrap(bits))
-  if @reaches_tail {
-    frame.store_le16(4, (frame.load_le16(4) & @rest_of_tail) | u16.wrap(bits >> 32))
+  mask = ((u64.max_value() <<% hoistable(64 - @width)) >> hoistable(@position)).swap_bytes()
+  bits = word.swap_bytes() & mask
+  frame.store_le32(0, (frame.load_le32(0) & ~u32.wrap(mask)) | u32.wrap(bits))
+  if @position + @width > 32 {
+    frame.store_le16(4, (frame.load_le16(4) & ~u16.wrap(mask >> 32)) | u16.wrap(bits >> 32))
   }
 }
 
