@@ -179,7 +179,7 @@ pub inline fn ScaledField.set(self, edit frame: [u8], value: Q) fails DoesNotFit
   require frame.size == frame_size
 
   claim never allocates
-  claim succeeds == @steps.holds(rounded(value.units, @step.units))
+  tested claim succeeds == @steps.holds(rounded(value.units, @step.units))
   claim if fails { frame == old frame }
   tested claim if succeeds { @steps.value_in(frame) == rounded(value.units, @step.units) }
   tested claim @steps.others_are_unchanged(old frame, frame)
@@ -189,7 +189,55 @@ pub inline fn ScaledField.set(self, edit frame: [u8], value: Q) fails DoesNotFit
     -@step.units <= 2 * (@steps.value_in(frame) * @step.units - value.units) <= @step.units
   }
 
-  @steps.set(edit frame, nearest_steps(value.units, @step.units))
+  if @is_small() {
+    @steps.put(edit frame, @round_small(value.units) >> @steps.position)
+  } else {
+    @steps.set(edit frame, nearest_steps(value.units, @step.units))
+  }
+}
+
+// Whether `round_small` is exact, as it is if the step is at most 2^18 units and the field's whole
+// range is at most 2^30.
+inline fn ScaledField.is_small(self) -> Bool {
+  @step.units <= (1 << 30) >> hoistable(max(@steps.width, 12))
+}
+
+// Rounds with one multiplication. It returns the count of steps in a word's top bits, in two's
+// complement, with a fraction of a step below it.
+//
+// All but the last line's product and sum depends only on the field, so the compiler works it out
+// for a constant one, and moves it out of a caller's loop for another. The view doesn't store it,
+// because a new field would break callers' patterns such as `ScaledField { steps, step }`.
+inline fn ScaledField.round_small(self, units: Int) -> u64 fails DoesNotFit {
+  require @is_small()
+
+  (step, width) = (@step.units, @steps.width)
+  range = step << hoistable(width)
+  lowest = if @steps.sign is :signed { -(range >> 1) } else { 0 }
+  highest = lowest + range - step
+
+  // A value that's less than half a step past an end rounds back to it.
+  slack = (step - 1) >> 1
+  if units < lowest - slack or units > highest + slack { fail @steps.refusal() }
+
+  // The whole range maps to the whole word, so a unit is worth 2^64 / range. This is always a
+  // little more, by less than 2^(14 - width) + 1, which sends ties away from zero. Over the whole
+  // range that adds up to less than half a unit's worth, so it can't change how any other value
+  // rounds.
+  per_unit = ((reciprocal(step) << 12) >> hoistable(width - 1)) + 1
+  half_step = u64(1 << 63) >> hoistable(width)
+  u64.wrap(units) *% per_unit +% half_step
+}
+
+// Returns a whole number that's more than 2^51 / step, by less than 2. It divides floats, since the
+// compiler won't move an integer division out of a loop, and that takes several times as long.
+// Adding 2^52 rounds a float to a whole number, and leaves that in its low 52 bits.
+inline fn reciprocal(step: Int) -> u64 {
+  require step > 0
+
+  tested claim 1 << 51 < Int(result) * step < (1 << 51) + 2 * step
+
+  (F64(1 << 51) / F64(step) + F64((1 << 52) + 1)).bits() & ((1 << 52) - 1)
 }
 
 // A view of a Bool. `bit` views the same bit as 0 or 1.

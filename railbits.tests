@@ -243,6 +243,34 @@ test "every value in and around a small field, with odd and even steps" {
   for units in -120..=120 { expect_plain_scaled_set(field, [0xa5; frame_size], units) }
 }
 
+// Tries a count of steps, and the values on each side of the ties above and below it.
+fn expect_plain_ties(field: ScaledField<Volts>, before: Frame, count: Int) {
+  step = field.step.units
+  for offset in [0, (step - 1) / 2, step / 2, step / 2 + 1] {
+    expect_plain_scaled_set(field, before, count * step + offset)
+    expect_plain_scaled_set(field, before, count * step - offset)
+  }
+}
+
+test "ties at a field's ends, for the largest steps that are multiplied and the first that's not" {
+  width = each(1, 2, 11, 12, 13, 20, 29, 30)
+  limit = min(1 << 18, 1 << (30 - width))
+  step = max(limit + each(-1, 0, 1), 1)
+  var layout = Layout()
+  field = layout.add_scaled(7, width, each(Sign.all), Volts.units(step))
+  expect field.is_small() == (step <= limit)
+  (lowest, highest) = plain_range(field.steps)
+  for count in [lowest, 0, highest] { expect_plain_ties(field, [0x5a; frame_size], count) }
+}
+
+// Few generated steps are small enough to be multiplied, so this one is made to be.
+test "ties anywhere in a field with a small step" (steps: IntField, seed: u32, frame: Frame) {
+  step = 1 + Int(seed) % max(1, min(1 << 18, (1 << 30) >> steps.width))
+  var layout = Layout()
+  field = layout.add_scaled(steps.position, steps.width, steps.sign, Volts.units(step))
+  expect_plain_ties(field, frame, plain_get(steps, frame))
+}
+
 test "a flag is one bit, wherever it is" (before: Frame, is_on: Bool) {
   var layout = Layout()
   for position in 0..frame_bits {
