@@ -132,6 +132,7 @@ pub inline fn IntField.get(self, frame: [u8]) -> Int {
   require frame.size == frame_size
 
   claim never allocates
+  claim @min() <= result <= @max()
   tested claim result == @value_in(frame)
 
   // Shifting the field up to the top and back down extends its sign. The mask undoes that if it has
@@ -179,7 +180,7 @@ pub inline fn ScaledField.set(self, edit frame: [u8], value: Q) fails DoesNotFit
   require frame.size == frame_size
 
   claim never allocates
-  tested claim succeeds == @steps.holds(rounded(value.units, @step.units))
+  claim succeeds == @steps.holds(rounded(value.units, @step.units))
   claim if fails { frame == old frame }
   tested claim if succeeds { @steps.value_in(frame) == rounded(value.units, @step.units) }
   tested claim @steps.others_are_unchanged(old frame, frame)

@@ -10,7 +10,7 @@ fn rounds_to(field: ScaledField<Volts>, units: Int, count: Int) -> Bool {
   fits = field.steps.min() <= count <= field.steps.max()
   var frame = [u8(0); frame_size]
   field.set(edit frame, Volts.units(units)) catch _ { return not fits }
-  fits and field.steps.get(frame) == count
+  fits and field.get(frame).units == count * field.step.units
 }
 
 // Checks the last value that rounds to this count in each direction, and the first that doesn't.
