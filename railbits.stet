@@ -46,12 +46,12 @@ LayoutError is Shown {
 
 // The fields of one kind of frame. A view can only come from a layout, so every view has been
 // checked against the others in its own.
-pub type Layout { taken: [Bool; frame_bits] }
+pub type Layout { taken: u64 }
 
 pub fn Layout.new() -> Layout {
   claim every bit in 0..frame_bits { not result.is_taken(bit) }
 
-  Layout { taken: [false; frame_bits] }
+  Layout { taken: 0 }
 }
 
 // Adds a whole number.
@@ -107,16 +107,16 @@ pub fn Layout.add_flag(edit self, position: Int) -> Flag fails LayoutError {
 fn Layout.check_room(self, position: Int, width: Int, sign: Sign) -> IntField fails LayoutError {
   if width < 1 { fail :no_bits }
   if position < 0 or position > frame_bits - width { fail :outside_frame }
-  for bit in position..position + width {
-    if @taken[bit] { fail :overlap(bit) }
-  }
-
-  IntField { position, width, sign }
+  field = IntField { position, width, sign }
+  clash = @taken & field.footprint()
+  if clash != 0 { fail :overlap(clash.trailing_zeros()) }
+  field
 }
 
-fn Layout.occupy(edit self, field: IntField) {
-  @taken[field.position..field.position + field.width].fill(true)
-}
+fn Layout.occupy(edit self, field: IntField) { @taken |= field.footprint() }
+
+// The field's bits as a layout records them, where bit n of the frame is worth 2^n.
+fn IntField.footprint(self) -> u64 { u64(@mask()) << @position }
 
 // A view of a whole number.
 pub type IntField { pub readonly position: Int, pub readonly width: Int, pub readonly sign: Sign }
@@ -377,7 +377,9 @@ pub spec fn is_usable_step(step: Int, width: Int, sign: Sign) -> Bool {
   }
 }
 
-pub spec fn Layout.is_taken(self, bit: Int) -> Bool { 0 <= bit < frame_bits and @taken[bit] }
+pub spec fn Layout.is_taken(self, bit: Int) -> Bool {
+  0 <= bit < frame_bits and (@taken >> bit) & 1 == 1
+}
 
 pub spec fn Layout.has_room(self, position: Int, width: Int) -> Bool {
   width >= 1
