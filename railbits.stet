@@ -248,7 +248,7 @@ pub inline fn Flag.get(self, frame: [u8]) -> Bool {
   require frame.size == frame_size
 
   claim never allocates
-  tested claim result == (bit_at(frame, @bit.position) == 1)
+  claim result == (bit_at(frame, @bit.position) == 1)
 
   (frame[@byte()] >> @shift()) & 1 != 0
 }
@@ -258,8 +258,8 @@ pub inline fn Flag.set(self, edit frame: [u8], is_on: Bool) {
   require frame.size == frame_size
 
   claim never allocates
-  tested claim (bit_at(frame, @bit.position) == 1) == is_on
-  tested claim @bit.others_are_unchanged(old frame, frame)
+  claim (bit_at(frame, @bit.position) == 1) == is_on
+  claim @bit.others_are_unchanged(old frame, frame)
 
   frame[@byte()] = (frame[@byte()] & ~(u8(1) << @shift())) | (u8(Int(is_on)) << @shift())
 }
