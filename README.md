@@ -73,21 +73,29 @@ A view doesn't look at a frame's kind, so ask `kind_of` first about bytes that c
 | | `trim` | 19–28 | -51.2 to 51.1 degrees | 0.1 |
 | | `travel` | 29–36 | 0 to 12.75 s | 0.05 |
 
-## The demo and the benchmark
+## Speed
+A set or a get takes a few nanoseconds. The compiler works out a field's masks and rounding when it builds a constant view, and before the loop for a view that's made at run time. So in a hot loop, name each view, as in `drive.speed`. A loop over a list of views works them out at every call, and takes two to three times as long.
+
+A scaled field rounds by multiplying if its step is at most 2^18 of its Decimal's smallest units, and its whole range at most 2^30. A larger one divides, which is slower and gives the same answers.
+
+## The demo and the benchmarks
     stet build demo/main.stet -o tmp/demo && tmp/demo
     stet build bench/main.stet -o tmp/bench && tmp/bench
+    stet build bench/traffic.stet -o tmp/traffic && tmp/traffic
 
-The demo builds all three commands in one buffer. The benchmark does 100 million reads and writes of a scaled field in about 0.2 s, on one core of a server.
+The demo builds all three commands in one buffer. bench/main.stet does 100 million reads and writes of a scaled field in under half a second. bench/traffic.stet writes, reads and changes a mix of commands, and then writes and reads a layout that's made at run time. Its 500 rounds of 100,000 frames take 2 to 4 s on one core of a shared server.
 
 ## What's proved, and what's tested
 Proved:
 - A layout accepts a field exactly when it has at least one bit, lies inside the frame, overlaps no earlier field, and has a usable step if it's scaled. A field that's refused leaves the layout as it was.
 - A value is refused exactly when it doesn't fit, once it's rounded, and then the frame is unchanged.
-- Rounding picks the nearest step, with ties going away from zero.
+- A flag reads back as it was set, and setting it leaves every other bit alone.
+- Rounding by division picks the nearest step, with ties going away from zero. Only large fields round that way, and none of the commands' do.
 - A view's `get` and `set` never allocate, and never panic on a six-byte frame.
 
 For scaled fields, these are proved for the commands' Decimal types. The code is the same for any other.
 
 Only tested:
-- The shifts and masks: that a value reads back as it was written, and that setting a field leaves every other bit alone. They're compared with a plain version that works on binary digits, for every position, width and sign at both ends of its range, and on generated frames and values.
+- Rounding by multiplication picks the nearest step, with ties going away from zero. test/ties.sh tries every width and step that rounds that way, at the ties at each end of the field and around zero, and other values are generated.
+- The shifts and masks of whole numbers and scaled fields: that a value reads back as it was written, and that setting a field leaves every other bit alone. They're compared with a plain version that works on binary digits, for every position, width and sign at both ends of its range, and on generated frames and values.
 - The commands' wire format, against frames that were worked out by hand.
