@@ -3,5 +3,5 @@
 set -e
 folder=$(mktemp -d)
 trap 'rm -r "$folder"' EXIT
-stet build test/ties/main.stet -o "$folder/ties"
+stet build sweep/main.stet -o "$folder/ties"
 timeout 60 "$folder/ties"
