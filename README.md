@@ -74,7 +74,7 @@ A view doesn't look at a frame's kind, so ask `kind_of` first about bytes that c
 | | `travel` | 29–36 | 0 to 12.75 s | 0.05 |
 
 ## Speed
-A set or a get takes a few nanoseconds. The compiler works out a field's masks and rounding when it builds a constant view, and before the loop for a view that's made at run time. So in a hot loop, name each view, as in `drive.speed`. A loop over a list of views works them out at every call, and takes two to three times as long.
+A set or a get takes a few nanoseconds. The compiler works out a field's masks and rounding when it builds a constant view, and before the loop for a view that's made at run time. So in a hot loop, name each view, as in `drive.speed`. A loop over a list of views works them out at every call, and takes two to four times as long.
 
 A scaled field rounds by multiplying if its step is at most 2^18 of its Decimal's smallest units, and its whole range at most 2^30. A larger one divides, which is slower and gives the same answers.
 
