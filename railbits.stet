@@ -123,10 +123,24 @@ pub type IntField { pub readonly position: Int, pub readonly width: Int, pub rea
   where 0 <= position < frame_bits, 1 <= width <= frame_bits - position
 
 // The lowest value that the field holds.
-pub inline fn IntField.min(self) -> Int { -@sign_bit() }
+pub inline fn IntField.min(self) -> Int {
+  claim @holds(result)
+  claim every value: Int {
+    if @holds(value) { result <= value }
+  }
+
+  -@sign_bit()
+}
 
 // The highest value that the field holds.
-pub inline fn IntField.max(self) -> Int { @mask() - @sign_bit() }
+pub inline fn IntField.max(self) -> Int {
+  claim @holds(result)
+  claim every value: Int {
+    if @holds(value) { value <= result }
+  }
+
+  @mask() - @sign_bit()
+}
 
 pub inline fn IntField.get(self, frame: [u8]) -> Int {
   require frame.size == frame_size
@@ -160,10 +174,18 @@ pub type ScaledField<Q: Decimal> { pub readonly steps: IntField, pub readonly st
   where step.units > 0, steps.can_scale_by(step.units)
 
 // The lowest value that the field holds.
-pub inline fn ScaledField.min(self) -> Q { Q.units(@steps.min() * @step.units) }
+pub inline fn ScaledField.min(self) -> Q {
+  claim result.units == @steps.min() * @step.units
+
+  Q.units(@steps.min() * @step.units)
+}
 
 // The highest value that the field holds.
-pub inline fn ScaledField.max(self) -> Q { Q.units(@steps.max() * @step.units) }
+pub inline fn ScaledField.max(self) -> Q {
+  claim result.units == @steps.max() * @step.units
+
+  Q.units(@steps.max() * @step.units)
+}
 
 pub inline fn ScaledField.get(self, frame: [u8]) -> Q {
   require frame.size == frame_size
