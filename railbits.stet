@@ -10,6 +10,8 @@ pub module
 
 must not panic
 
+part proofs/bits
+
 pub const frame_size = 6
 pub const frame_bits = 8 * frame_size
 
@@ -162,7 +164,7 @@ pub inline fn IntField.set(self, edit frame: [u8], value: Int) fails DoesNotFit 
   claim succeeds == @holds(value)
   claim if fails { frame == old frame }
   tested claim if succeeds { @value_in(frame) == value }
-  tested claim @others_are_unchanged(old frame, frame)
+  claim @others_are_unchanged(old frame, frame)
 
   if value < @min() or value > @max() { fail @refusal() }
   @put(edit frame, u64.wrap(value) <<% (64 - @position - @width))
@@ -205,7 +207,7 @@ pub inline fn ScaledField.set(self, edit frame: [u8], value: Q) fails DoesNotFit
   claim succeeds == @steps.holds(rounded(value.units, @step.units))
   claim if fails { frame == old frame }
   tested claim if succeeds { @steps.value_in(frame) == rounded(value.units, @step.units) }
-  tested claim @steps.others_are_unchanged(old frame, frame)
+  claim @steps.others_are_unchanged(old frame, frame)
 
   // Whatever the rule for ties, what's stored is never more than half a step from what was asked.
   tested claim if succeeds {
@@ -320,6 +322,11 @@ inline fn IntField.refusal(self) -> DoesNotFit { DoesNotFit { position: @positio
 inline fn IntField.put(self, edit frame: [u8], word: u64) {
   require frame.size == frame_size
 
+  claim word_of(frame) == merged(word_of(old frame), word, @position, @width)
+  claim @others_are_unchanged(old frame, frame) by {
+    merging_keeps_others(self, old frame, frame, word)
+  }
+
   mask = ((u64.max_value() <<% hoistable(64 - @width)) >> hoistable(@position)).swap_bytes()
   bits = word.swap_bytes() & mask
   frame.store_le32(0, (frame.load_le32(0) & ~u32.wrap(mask)) | u32.wrap(bits))
@@ -348,6 +355,8 @@ inline fn IntField.sign_bit(self) -> Int {
 // Returns the frame as a word's top 48 bits, so a field that crosses bytes needs no special case.
 inline fn load(frame: [u8]) -> Int {
   require frame.size == frame_size
+
+  claim result == Int.wrap(word_of(frame))
 
   Int.wrap((u64(frame.load_be32(0)) << 32) | u64(u32(frame.load_le16(4)).swap_bytes()))
 }

@@ -1,0 +1,70 @@
+// Ties the code, which works on a whole frame in one word, to the claims, which go a bit at a time.
+part of railbits
+
+// The frame as a word's top 48 bits.
+spec fn word_of(frame: [u8]) -> u64 {
+  require frame.size == frame_size
+
+  word_of_bytes(frame[0], frame[1], frame[2], frame[3], frame[4], frame[5])
+}
+
+spec fn word_of_bytes(a: u8, b: u8, c: u8, d: u8, e: u8, f: u8) -> u64 {
+  (u64(a) <<% 56)
+    | (u64(b) <<% 48)
+    | (u64(c) <<% 40)
+    | (u64(d) <<% 32)
+    | (u64(e) <<% 24)
+    | (u64(f) <<% 16)
+}
+
+// A word's bits are numbered from the top, as a frame's are.
+spec fn bit_of(word: u64, bit: Int) -> Int {
+  require 0 <= bit < 64
+
+  Int((word >> (63 - bit)) & 1)
+}
+
+proof fn word_has_bit(frame: [u8], bit: Int) {
+  require frame.size == frame_size, 0 <= bit < frame_bits
+
+  claim bit_at(frame, bit) == bit_of(word_of(frame), bit) by { cases bit }
+}
+
+spec fn mask_of(position: Int, width: Int) -> u64 {
+  require 0 <= position < frame_bits, 1 <= width <= frame_bits - position
+
+  (u64.max_value() <<% (64 - width)) >> position
+}
+
+spec fn merged(outside: u64, inside: u64, position: Int, width: Int) -> u64 {
+  require 0 <= position < frame_bits, 1 <= width <= frame_bits - position
+
+  (outside & ~mask_of(position, width)) | (inside & mask_of(position, width))
+}
+
+proof fn merged_has_bit(outside: u64, inside: u64, position: Int, width: Int, bit: Int) {
+  require 0 <= position < frame_bits, 1 <= width <= frame_bits - position, 0 <= bit < frame_bits
+
+  claim bit_of(merged(outside, inside, position, width), bit)
+    == if position <= bit < position + width {
+      bit_of(inside, bit)
+    } else {
+      bit_of(outside, bit)
+    } by bits
+}
+
+proof fn merging_keeps_others(field: IntField, before: [u8], after: [u8], word: u64) {
+  require before.size == frame_size, after.size == frame_size
+  require word_of(after) == merged(word_of(before), word, field.position, field.width)
+
+  claim field.others_are_unchanged(before, after)
+
+  prove every bit in 0..frame_bits {
+    field.position <= bit < field.position + field.width
+      or bit_at(after, bit) == bit_at(before, bit)
+  } by {
+    word_has_bit(before, bit)
+    word_has_bit(after, bit)
+    merged_has_bit(word_of(before), word, field.position, field.width, bit)
+  }
+}
