@@ -149,7 +149,7 @@ pub inline fn IntField.get(self, frame: [u8]) -> Int {
 
   claim never allocates
   claim @min() <= result <= @max()
-  tested claim result == @value_in(frame)
+  claim result == @value_in(frame) by { value_is_in_word(self, frame) }
 
   // Shifting the field up to the top and back down extends its sign. The mask undoes that if it has
   // none.
@@ -193,7 +193,7 @@ pub inline fn ScaledField.get(self, frame: [u8]) -> Q {
   require frame.size == frame_size
 
   claim never allocates
-  tested claim result.units == @steps.value_in(frame) * @step.units
+  claim result.units == @steps.value_in(frame) * @step.units
 
   Q.units(@steps.get(frame) * @step.units)
 }
@@ -371,12 +371,14 @@ pub spec fn IntField.holds(self, value: Int) -> Bool {
   if @sign is :signed { -count <= 2 * value < count } else { 0 <= value < count }
 }
 
-// Each bit counts twice as much as the next, and a sign bit counts against the rest.
 pub spec fn IntField.value_in(self, frame: [u8]) -> Int {
-  range_list(0, @width).sum(i => {
-    worth = bit_at(frame, @position + i) * (1 << (@width - 1 - i))
-    if i == 0 and @sign is :signed { -worth } else { worth }
-  })
+  range_list(0, @width).sum(i => @worth_of_bit(frame, i))
+}
+
+// Each bit counts twice as much as the next, and a sign bit counts against the rest.
+pub spec fn IntField.worth_of_bit(self, frame: [u8], i: Int) -> Int {
+  worth = bit_at(frame, @position + i) * (1 << (@width - 1 - i))
+  if i == 0 and @sign is :signed { -worth } else { worth }
 }
 
 pub spec fn IntField.others_are_unchanged(self, before: [u8], after: [u8]) -> Bool {

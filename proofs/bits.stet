@@ -68,3 +68,52 @@ proof fn merging_keeps_others(field: IntField, before: [u8], after: [u8], word: 
     merged_has_bit(word_of(before), word, field.position, field.width, bit)
   }
 }
+
+// The number that a word's top bits stand for.
+spec fn top_number(word: u64, width: Int, sign: Sign) -> Int {
+  require 1 <= width <= frame_bits
+
+  if sign is :signed { Int.wrap(word) >> (64 - width) } else { Int(word >> (64 - width)) }
+}
+
+proof fn one_more_bit(word: u64, position: Int, width: Int, sign: Sign) {
+  require 0 <= position < frame_bits, 1 <= width < frame_bits - position
+
+  claim top_number(word <<% position, width + 1, sign)
+    == 2 * top_number(word <<% position, width, sign) + bit_of(word, position + width) by bits
+}
+
+proof fn first_bit(word: u64, position: Int, sign: Sign) {
+  require 0 <= position < frame_bits
+
+  claim top_number(word <<% position, 1, sign)
+    == if sign is :signed { -bit_of(word, position) } else { bit_of(word, position) } by bits
+}
+
+// What a field's first few bits are worth.
+proof fn first_bits_add_up(field: IntField, frame: [u8], count: Int) {
+  require frame.size == frame_size, 1 <= count <= field.width
+  decreases count
+
+  claim range_list(0, count).sum(i => field.worth_of_bit(frame, i))
+    == top_number(word_of(frame) <<% field.position, count, field.sign)
+      * (1 << (field.width - count))
+
+  word_has_bit(frame, field.position + count - 1)
+  if count == 1 {
+    first_bit(word_of(frame), field.position, field.sign)
+  } else {
+    first_bits_add_up(field, frame, count - 1)
+    one_more_bit(word_of(frame), field.position, count - 1, field.sign)
+    prove 1 << (field.width - (count - 1)) == 2 * (1 << (field.width - count))
+  }
+}
+
+proof fn value_is_in_word(field: IntField, frame: [u8]) {
+  require frame.size == frame_size
+
+  claim field.value_in(frame)
+    == top_number(word_of(frame) <<% field.position, field.width, field.sign)
+
+  first_bits_add_up(field, frame, field.width)
+}
