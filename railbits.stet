@@ -163,10 +163,11 @@ pub inline fn IntField.set(self, edit frame: [u8], value: Int) fails DoesNotFit 
   claim never allocates
   claim succeeds == @holds(value)
   claim if fails { frame == old frame }
-  tested claim if succeeds { @value_in(frame) == value }
+  claim if succeeds { @value_in(frame) == value }
   claim @others_are_unchanged(old frame, frame)
 
   if value < @min() or value > @max() { fail @refusal() }
+  proof placing_keeps_value(self, value)
   @put(edit frame, u64.wrap(value) <<% (64 - @position - @width))
 }
 
@@ -323,6 +324,10 @@ inline fn IntField.put(self, edit frame: [u8], word: u64) {
   require frame.size == frame_size
 
   claim word_of(frame) == merged(word_of(old frame), word, @position, @width)
+  claim @value_in(frame) == top_number(word <<% @position, @width, @sign) by {
+    merging_stores_number(self, word_of(old frame), frame, word)
+  }
+
   claim @others_are_unchanged(old frame, frame) by {
     merging_keeps_others(self, old frame, frame, word)
   }

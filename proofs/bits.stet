@@ -117,3 +117,31 @@ proof fn value_is_in_word(field: IntField, frame: [u8]) {
 
   first_bits_add_up(field, frame, field.width)
 }
+
+proof fn merging_stores_number(field: IntField, before: u64, after: [u8], word: u64) {
+  require after.size == frame_size
+  require word_of(after) == merged(before, word, field.position, field.width)
+
+  claim field.value_in(after) == top_number(word <<% field.position, field.width, field.sign)
+
+  value_is_in_word(field, after)
+  merged_has_number(before, word, field.position, field.width, field.sign)
+}
+
+proof fn merged_has_number(outside: u64, inside: u64, position: Int, width: Int, sign: Sign) {
+  require 0 <= position < frame_bits, 1 <= width <= frame_bits - position
+
+  claim top_number(merged(outside, inside, position, width) <<% position, width, sign)
+    == top_number(inside <<% position, width, sign) by bits
+}
+
+// A value that fits loses nothing when it's shifted to its field's place.
+proof fn placing_keeps_value(field: IntField, value: Int) {
+  require field.holds(value)
+
+  claim top_number(
+    (u64.wrap(value) <<% (64 - field.position - field.width)) <<% field.position,
+    field.width,
+    field.sign,
+  ) == value by bits
+}
