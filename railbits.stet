@@ -10,7 +10,7 @@ pub module
 
 must not panic
 
-part proofs/bits
+part proofs/bits, proofs/rounding
 
 pub const frame_size = 6
 pub const frame_bits = 8 * frame_size
@@ -207,16 +207,18 @@ pub inline fn ScaledField.set(self, edit frame: [u8], value: Q) fails DoesNotFit
   claim never allocates
   claim succeeds == @steps.holds(rounded(value.units, @step.units))
   claim if fails { frame == old frame }
-  tested claim if succeeds { @steps.value_in(frame) == rounded(value.units, @step.units) }
+  claim if succeeds { @steps.value_in(frame) == rounded(value.units, @step.units) }
   claim @steps.others_are_unchanged(old frame, frame)
 
   // Whatever the rule for ties, what's stored is never more than half a step from what was asked.
-  tested claim if succeeds {
+  claim if succeeds {
     -@step.units <= 2 * (@steps.value_in(frame) * @step.units - value.units) <= @step.units
   }
 
   if @is_small() {
-    @steps.put(edit frame, @round_small(value.units) >> @steps.position)
+    word = @round_small(value.units)
+    proof placing_keeps_top(@steps, word)
+    @steps.put(edit frame, word >> @steps.position)
   } else {
     @steps.set(edit frame, nearest_steps(value.units, @step.units))
   }
@@ -237,6 +239,11 @@ inline fn ScaledField.is_small(self) -> Bool {
 inline fn ScaledField.round_small(self, units: Int) -> u64 fails DoesNotFit {
   require @is_small()
 
+  claim succeeds == @steps.holds(rounded(units, @step.units))
+  claim if succeeds {
+    top_number(result, @steps.width, @steps.sign) == rounded(units, @step.units)
+  }
+
   (step, width) = (@step.units, @steps.width)
   range = step << hoistable(width)
   lowest = if @steps.sign is :signed { -(range >> 1) } else { 0 }
@@ -252,16 +259,16 @@ inline fn ScaledField.round_small(self, units: Int) -> u64 fails DoesNotFit {
   // rounds.
   per_unit = ((reciprocal(step) << 12) >> hoistable(width - 1)) + 1
   half_step = u64(1 << 63) >> hoistable(width)
+  proof multiplying_rounds(@steps, step, units, per_unit)
   u64.wrap(units) *% per_unit +% half_step
 }
 
 // Returns a whole number that's more than 2^51 / step, by less than 2. It divides floats, since the
 // compiler won't move an integer division out of a loop, and that takes several times as long.
 // Adding 2^52 rounds a float to a whole number, and leaves that in its low 52 bits.
+// `reciprocal_is_close` proves that bound for every step up to 2^18.
 inline fn reciprocal(step: Int) -> u64 {
   require step > 0
-
-  tested claim 1 << 51 < Int(result) * step < (1 << 51) + 2 * step
 
   (F64(1 << 51) / F64(step) + F64((1 << 52) + 1)).bits() & ((1 << 52) - 1)
 }
@@ -323,14 +330,8 @@ inline fn IntField.refusal(self) -> DoesNotFit { DoesNotFit { position: @positio
 inline fn IntField.put(self, edit frame: [u8], word: u64) {
   require frame.size == frame_size
 
-  claim word_of(frame) == merged(word_of(old frame), word, @position, @width)
-  claim @value_in(frame) == top_number(word <<% @position, @width, @sign) by {
-    merging_stores_number(self, word_of(old frame), frame, word)
-  }
-
-  claim @others_are_unchanged(old frame, frame) by {
-    merging_keeps_others(self, old frame, frame, word)
-  }
+  claim @value_in(frame) == top_number(word <<% @position, @width, @sign)
+  claim @others_are_unchanged(old frame, frame)
 
   mask = ((u64.max_value() <<% hoistable(64 - @width)) >> hoistable(@position)).swap_bytes()
   bits = word.swap_bytes() & mask
@@ -338,6 +339,10 @@ inline fn IntField.put(self, edit frame: [u8], word: u64) {
   if @position + @width > 32 {
     frame.store_le16(4, (frame.load_le16(4) & ~u16.wrap(mask >> 32)) | u16.wrap(bits >> 32))
   }
+
+  prove word_of(frame) == merged(word_of(old frame), word, @position, @width)
+  proof merging_stores_number(self, word_of(old frame), frame, word)
+  proof merging_keeps_others(self, old frame, frame, word)
 }
 
 // The mask changes nothing, but without it the compiler won't move a shift by a variable out of a

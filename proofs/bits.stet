@@ -145,3 +145,9 @@ proof fn placing_keeps_value(field: IntField, value: Int) {
     field.sign,
   ) == value by bits
 }
+
+// Shifting a word's top bits to their field's place loses none of them.
+proof fn placing_keeps_top(field: IntField, word: u64) {
+  claim top_number((word >> field.position) <<% field.position, field.width, field.sign)
+    == top_number(word, field.width, field.sign) by bits
+}
