@@ -6,7 +6,9 @@
 
 pub module
 
-import ./railbits { Flag, IntField, Layout, ScaledField, frame_size }
+must not panic
+
+import ./railbits { Flag, IntField, Layout, ScaledField, bit_at, frame_bits, frame_size }
 
 // Each quantity has its own type, so a speed can't be written to an angle. They have more places
 // than the fields' steps need, so that a value that was worked out is rounded by its field.
@@ -108,6 +110,8 @@ pub inline fn begin(edit frame: [u8], kind: Kind) {
   require frame.size == frame_size
 
   claim never allocates
+  claim kind_in(frame) == kind
+  claim every bit in 4..frame_bits { bit_at(frame, bit) == 0 }
 
   // `fill` would be a call, and the next `set` would have to wait for its stores.
   frame.store_be32(0, u32(kind.code << (32 - kind_width)))
@@ -117,8 +121,21 @@ pub inline fn begin(edit frame: [u8], kind: Kind) {
 // Returns none if the bytes aren't a frame's size, or have no known kind.
 pub inline fn kind_of(bytes: [u8]) -> Kind? {
   claim never allocates
+  claim result == kind_in(bytes)
 
   if bytes.size != frame_size { return none }
   code = Int(bytes[0] >> (8 - kind_width))
   Kind.all.first_where(kind => kind.code == code)
+}
+
+// The kind that some bytes have on the wire. It spells the codes out, so that a slip in Kind's
+// table can't change the claims too.
+pub spec fn kind_in(bytes: [u8]) -> Kind? {
+  if bytes.size != 6 { return none }
+  match (bit_at(bytes, 0), bit_at(bytes, 1), bit_at(bytes, 2), bit_at(bytes, 3)) {
+    (0, 0, 0, 1) => :throttle
+    (0, 0, 1, 0) => :signal
+    (0, 0, 1, 1) => :turnout
+    else => none
+  }
 }
