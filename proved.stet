@@ -1,5 +1,5 @@
 // This file is only here for its proofs. The package's users can't import it.
-import ./railbits { Layout, Sign }
+import ./railbits { IntField, Layout, ScaledField, Sign, frame_size }
 
 pub data Request { position: Int, width: Int, sign: Sign }
 
@@ -22,3 +22,125 @@ pub fn views_are_apart(
   late = layout.add_int(last.position, last.width, last.sign) catch _ { return true }
   early.position + early.width <= late.position or late.position + late.width <= early.position
 }
+
+// The rules below are about what a caller sees from the real calls, and use none of the definitions
+// that the views' own claims do.
+
+// A whole number is accepted exactly when it's from `min()` to `max()`, and then it reads back.
+pub fn int_reads_back(field: IntField, edit frame: [u8], value: Int) -> Bool {
+  require frame.size == frame_size
+
+  claim result
+
+  fits = field.min() <= value <= field.max()
+  field.set(edit frame, value) catch _ { return not fits }
+  fits and field.get(frame) == value
+}
+
+// Setting a field never changes what's read from one that it doesn't overlap.
+pub fn neighbor_keeps_value(
+  field: IntField,
+  neighbor: IntField,
+  edit frame: [u8],
+  value: Int,
+) -> Bool {
+  require frame.size == frame_size
+  require field.position + field.width <= neighbor.position
+    or neighbor.position + neighbor.width <= field.position
+
+  claim result
+
+  before = neighbor.get(frame)
+  field.set(edit frame, value) catch _ {}
+  neighbor.get(frame) == before
+}
+
+// A quantity from `min()` to `max()` is never refused. One that's accepted reads back in that
+// range, at most half a step from what was written, and farther from zero if it's exactly half.
+pub fn quantity_reads_back<Q: Decimal>(
+  field: ScaledField<Q>,
+  edit frame: [u8],
+  value: Q,
+) -> ProofOnly<Bool> {
+  require frame.size == frame_size
+
+  claim result
+
+  (lowest, highest) = (field.min(), field.max())
+  field.set(edit frame, value) catch _ { return proof_only(value < lowest or value > highest) }
+  stored = field.get(frame)
+  spec twice_error = 2 * (stored.units - value.units)
+  spec step = field.step.units
+  proof_only(
+    lowest <= stored <= highest
+      and if value.units < 0 { -step <= twice_error < step } else { -step < twice_error <= step }
+  )
+}
+
+// Both ends of a field read back exactly, even if `min()` is the most negative Decimal.
+pub fn ends_read_back<Q: Decimal>(
+  field: ScaledField<Q>,
+  edit frame: [u8],
+  is_lowest: Bool,
+) -> Bool {
+  require frame.size == frame_size
+
+  claim result
+
+  end = if is_lowest { field.min() } else { field.max() }
+  field.set(edit frame, end) catch _ { return false }
+  field.get(frame) == end
+}
+
+// Generic code is only proved for the types that it's given. A Decimal has from 0 to 18 places and
+// nothing else to tell it apart, so this gives it one of each.
+pub fn use_every_decimal(request: Request, step: Int, value: Int) {
+  use_decimal(request, Places0.units(step), Places0.units(value))
+  use_decimal(request, Places1.units(step), Places1.units(value))
+  use_decimal(request, Places2.units(step), Places2.units(value))
+  use_decimal(request, Places3.units(step), Places3.units(value))
+  use_decimal(request, Places4.units(step), Places4.units(value))
+  use_decimal(request, Places5.units(step), Places5.units(value))
+  use_decimal(request, Places6.units(step), Places6.units(value))
+  use_decimal(request, Places7.units(step), Places7.units(value))
+  use_decimal(request, Places8.units(step), Places8.units(value))
+  use_decimal(request, Places9.units(step), Places9.units(value))
+  use_decimal(request, Places10.units(step), Places10.units(value))
+  use_decimal(request, Places11.units(step), Places11.units(value))
+  use_decimal(request, Places12.units(step), Places12.units(value))
+  use_decimal(request, Places13.units(step), Places13.units(value))
+  use_decimal(request, Places14.units(step), Places14.units(value))
+  use_decimal(request, Places15.units(step), Places15.units(value))
+  use_decimal(request, Places16.units(step), Places16.units(value))
+  use_decimal(request, Places17.units(step), Places17.units(value))
+  use_decimal(request, Places18.units(step), Places18.units(value))
+}
+
+// Reaches every generic function of the package, and the rules above. Add any new one here.
+fn use_decimal<Q: Decimal>(request: Request, step: Q, value: Q) {
+  var layout = Layout(), frame = [u8(0); frame_size]
+  field = layout.add_scaled(request.position, request.width, request.sign, step) catch _ { return }
+
+  _ = quantity_reads_back(field, edit frame, value)
+  _ = ends_read_back(field, edit frame, is_lowest: true)
+}
+
+type Places0 = Decimal(0)
+type Places1 = Decimal(1)
+type Places2 = Decimal(2)
+type Places3 = Decimal(3)
+type Places4 = Decimal(4)
+type Places5 = Decimal(5)
+type Places6 = Decimal(6)
+type Places7 = Decimal(7)
+type Places8 = Decimal(8)
+type Places9 = Decimal(9)
+type Places10 = Decimal(10)
+type Places11 = Decimal(11)
+type Places12 = Decimal(12)
+type Places13 = Decimal(13)
+type Places14 = Decimal(14)
+type Places15 = Decimal(15)
+type Places16 = Decimal(16)
+type Places17 = Decimal(17)
+type Places18 = Decimal(18)

@@ -173,6 +173,9 @@ pub inline fn IntField.set(self, edit frame: [u8], value: Int) fails DoesNotFit 
 
 // A view of a quantity, such as a speed, whose type Q is a Decimal. `steps` views the same bits as
 // the plain count that's stored.
+//
+// Generic code is proved again for each of its callers' types, so the arithmetic that's hard to
+// prove is in IntField's private methods, which take the step as a count of units.
 pub type ScaledField<Q: Decimal> { pub readonly steps: IntField, pub readonly step: Q }
   where step.units > 0, steps.can_scale_by(step.units)
 
@@ -196,7 +199,7 @@ pub inline fn ScaledField.get(self, frame: [u8]) -> Q {
   claim never allocates
   claim result.units == @steps.value_in(frame) * @step.units
 
-  Q.units(@steps.get(frame) * @step.units)
+  Q.units(@steps.get_times(frame, @step.units))
 }
 
 // Rounds the value to the nearest step, with ties going away from zero, and stores that. It fails,
@@ -215,8 +218,8 @@ pub inline fn ScaledField.set(self, edit frame: [u8], value: Q) fails DoesNotFit
     -@step.units <= 2 * (@steps.value_in(frame) * @step.units - value.units) <= @step.units
   }
 
-  if @is_small() {
-    word = @round_small(value.units)
+  if @steps.is_small(@step.units) {
+    word = @steps.round_small(value.units, @step.units)
     proof placing_keeps_top(@steps, word)
     @steps.put(edit frame, word >> @steps.position)
   } else {
@@ -226,8 +229,8 @@ pub inline fn ScaledField.set(self, edit frame: [u8], value: Q) fails DoesNotFit
 
 // Whether `round_small` is exact, as it is if the step is at most 2^18 units and the field's whole
 // range is at most 2^30.
-inline fn ScaledField.is_small(self) -> Bool {
-  @step.units <= (1 << 30) >> hoistable(max(@steps.width, 12))
+inline fn IntField.is_small(self, step: Int) -> Bool {
+  step <= (1 << 30) >> hoistable(max(@width, 12))
 }
 
 // Rounds with one multiplication. It returns the count of steps in a word's top bits, in two's
@@ -236,30 +239,27 @@ inline fn ScaledField.is_small(self) -> Bool {
 // All but the last line's product and sum depends only on the field, so the compiler works it out
 // for a constant one, and moves it out of a caller's loop for another. The view doesn't store it,
 // because a new field would break callers' patterns such as `ScaledField { steps, step }`.
-inline fn ScaledField.round_small(self, units: Int) -> u64 fails DoesNotFit {
-  require @is_small()
+inline fn IntField.round_small(self, units: Int, step: Int) -> u64 fails DoesNotFit {
+  require step > 0, @is_small(step)
 
-  claim succeeds == @steps.holds(rounded(units, @step.units))
-  claim if succeeds {
-    top_number(result, @steps.width, @steps.sign) == rounded(units, @step.units)
-  }
+  claim succeeds == @holds(rounded(units, step))
+  claim if succeeds { top_number(result, @width, @sign) == rounded(units, step) }
 
-  (step, width) = (@step.units, @steps.width)
-  range = step << hoistable(width)
-  lowest = if @steps.sign is :signed { -(range >> 1) } else { 0 }
+  range = step << hoistable(@width)
+  lowest = if @sign is :signed { -(range >> 1) } else { 0 }
   highest = lowest + range - step
 
   // A value that's less than half a step past an end rounds back to it.
   slack = (step - 1) >> 1
-  if units < lowest - slack or units > highest + slack { fail @steps.refusal() }
+  if units < lowest - slack or units > highest + slack { fail @refusal() }
 
   // The whole range maps to the whole word, so a unit is worth 2^64 / range. This is always a
   // little more, by less than 2^(14 - width) + 1, which sends ties away from zero. Over the whole
   // range that adds up to less than half a unit's worth, so it can't change how any other value
   // rounds.
-  per_unit = ((reciprocal(step) << 12) >> hoistable(width - 1)) + 1
-  half_step = u64(1 << 63) >> hoistable(width)
-  proof multiplying_rounds(@steps, step, units, per_unit)
+  per_unit = ((reciprocal(step) << 12) >> hoistable(@width - 1)) + 1
+  half_step = u64(1 << 63) >> hoistable(@width)
+  proof multiplying_rounds(self, step, units, per_unit)
   u64.wrap(units) *% per_unit +% half_step
 }
 
@@ -314,6 +314,15 @@ inline fn nearest_steps(units: Int, step: Int) -> Int {
   prove Int(magnitude) == max(units, -units)
   prove Int(count) == Int(magnitude) / step + Int(2 * (Int(magnitude) % step) >= step)
   Int.wrap(if units < 0 { u64(0) -% count } else { count })
+}
+
+inline fn IntField.get_times(self, frame: [u8], step: Int) -> Int {
+  require frame.size == frame_size, step > 0, @can_scale_by(step)
+
+  count = @get(frame)
+  proof mul_monotonic(@min(), count, step)
+  proof mul_monotonic(count, @max(), step)
+  count * step
 }
 
 fn IntField.can_scale_by(self, step: Int) -> Bool {

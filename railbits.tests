@@ -205,15 +205,15 @@ test "the most negative value reads back, even if it's the most negative Decimal
 }
 
 // The plain version leaves the rounding to the standard library.
-fn expect_plain_scaled_set(field: ScaledField<Volts>, before: Frame, units: Int) {
+fn expect_plain_scaled_set<Q: Decimal>(field: ScaledField<Q>, before: Frame, units: Int) {
   step = field.step.units
   count = units.mul_div(1, step, :half_up) else panic("a quotient is no larger than its dividend")
   var frame = copy before
   if plain_set(field.steps, before, count) is some(digits) {
-    field.set(edit frame, Volts.units(units))
+    field.set(edit frame, Q.units(units))
     expect digits_of(frame) == digits and field.get(frame).units == count * step
   } else {
-    expect field.set(edit frame, Volts.units(units)) fails DoesNotFit { .. }
+    expect field.set(edit frame, Q.units(units)) fails DoesNotFit { .. }
     expect frame == before
   }
 }
@@ -244,7 +244,7 @@ test "every value in and around a small field, with odd and even steps" {
 }
 
 // Tries a count of steps, and the values on each side of the ties above and below it.
-fn expect_plain_ties(field: ScaledField<Volts>, before: Frame, count: Int) {
+fn expect_plain_ties<Q: Decimal>(field: ScaledField<Q>, before: Frame, count: Int) {
   step = field.step.units
   for offset in [0, (step - 1) / 2, step / 2, step / 2 + 1] {
     expect_plain_scaled_set(field, before, count * step + offset)
@@ -258,7 +258,7 @@ test "ties at a field's ends, for the largest steps that are multiplied and the 
   step = max(limit + each(-1, 0, 1), 1)
   var layout = Layout()
   field = layout.add_scaled(7, width, each(Sign.all), Volts.units(step))
-  expect field.is_small() == (step <= limit)
+  expect field.steps.is_small(step) == (step <= limit)
   (lowest, highest) = plain_range(field.steps)
   for count in [lowest, 0, highest] { expect_plain_ties(field, [0x5a; frame_size], count) }
 }
@@ -269,6 +269,50 @@ test "ties anywhere in a field with a small step" (steps: IntField, seed: u32, f
   var layout = Layout()
   field = layout.add_scaled(steps.position, steps.width, steps.sign, Volts.units(step))
   expect_plain_ties(field, frame, plain_get(steps, frame))
+}
+
+type Whole = Decimal(0)
+type Tenths = Decimal(1)
+type Millionths = Decimal(6)
+type Finest = Decimal(18)
+
+// Returns what reads back from a signed byte with this step, or none if the value is refused.
+fn read_back_in_steps<Q: Decimal>(step: Q, value: Q) -> Q? {
+  var layout = Layout(), frame = [u8(0); frame_size]
+  field = layout.add_scaled(4, 8, :signed, step) catch _ { panic("the step is usable") }
+  field.set(edit frame, value) catch DoesNotFit { .. } { return none }
+  field.get(frame)
+}
+
+test "rounding with no places, worked by hand" {
+  expect read_back_in_steps(Whole(10), 14) == 10 and read_back_in_steps(Whole(10), 15) == 20
+  expect read_back_in_steps(Whole(10), -15) == -20
+  expect read_back_in_steps(Whole(10), -1284) == -1280
+  expect read_back_in_steps(Whole(10), -1285) is none
+}
+
+// With so many places, an everyday step is too many units to round by multiplying.
+test "rounding with 18 places, worked by hand" {
+  expect read_back_in_steps(Finest(0.0625), 0.031249999999999999) == 0
+  expect read_back_in_steps(Finest(0.0625), -0.03125) == -0.0625
+  expect read_back_in_steps(Finest(0.0625), -8.031249999999999999) == -8
+  expect read_back_in_steps(Finest(0.0625), -8.03125) is none
+}
+
+fn expect_plain_ties_at_ends<Q: Decimal>(step: Q, sign: Sign) {
+  var layout = Layout()
+  field = layout.add_scaled(27, 9, sign, step)
+  (lowest, highest) = plain_range(field.steps)
+  expect field.min().units == lowest * step.units and field.max().units == highest * step.units
+  for count in [lowest, 0, highest] { expect_plain_ties(field, [0x5a; frame_size], count) }
+}
+
+test "other numbers of places match the plain version, by multiplying and by dividing" {
+  (units, sign) = (each(1, 25, 250, 1 << 18, (1 << 18) + 1, 1_000_000_000), each(Sign.all))
+  expect_plain_ties_at_ends(Whole.units(units), sign)
+  expect_plain_ties_at_ends(Tenths.units(units), sign)
+  expect_plain_ties_at_ends(Millionths.units(units), sign)
+  expect_plain_ties_at_ends(Finest.units(units), sign)
 }
 
 test "a flag is one bit, wherever it is" (before: Frame, is_on: Bool) {
