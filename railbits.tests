@@ -142,6 +142,16 @@ test "the fields that a layout accepts all keep their values" (offers: List<(Int
   expect written.all(((field, value)) => field.get(frame) == value)
 }
 
+test "a refusal says what was wrong" {
+  expect "{DoesNotFit { position: 4, width: 10 }}"
+    == "the value doesn't fit the 10-bit field at bit 4"
+  expect "{LayoutError.no_bits}" == "a field has to be at least one bit wide"
+  expect "{LayoutError.outside_frame}" == "a field has to lie within bits 0 to 47"
+  expect "{LayoutError.overlap(17)}" == "bit 17 already belongs to another field"
+  expect "{LayoutError.step_not_positive}" == "a field's step has to be more than 0"
+  expect "{LayoutError.step_too_large}" == "the field's range is too large for its type"
+}
+
 type Volts = Decimal(3)
 
 // Bits 4 to 11, so it runs from -32 to 31.75.
@@ -213,7 +223,11 @@ fn expect_plain_scaled_set<Q: Decimal>(field: ScaledField<Q>, before: Frame, uni
     field.set(edit frame, Q.units(units))
     expect digits_of(frame) == digits and field.get(frame).units == count * step
   } else {
-    expect field.set(edit frame, Q.units(units)) fails DoesNotFit { .. }
+    expect field.set(edit frame, Q.units(units)) fails DoesNotFit {
+      position: field.steps.position,
+      width: field.steps.width,
+    }
+
     expect frame == before
   }
 }
