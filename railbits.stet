@@ -320,8 +320,13 @@ inline fn IntField.get_times(self, frame: [u8], step: Int) -> Int {
   require frame.size == frame_size, step > 0, @can_scale_by(step)
 
   count = @get(frame)
-  proof mul_monotonic(@min(), count, step)
-  proof mul_monotonic(count, @max(), step)
+
+  // The product fits, since it lies between the two that `can_scale_by` tried.
+  proof {
+    mul_monotonic(@min(), count, step)
+    mul_monotonic(count, @max(), step)
+  }
+
   count * step
 }
 
@@ -349,6 +354,7 @@ inline fn IntField.put(self, edit frame: [u8], word: u64) {
     frame.store_le16(4, (frame.load_le16(4) & ~u16.wrap(mask >> 32)) | u16.wrap(bits >> 32))
   }
 
+  // Taken together, the stores merge the field's bits into the frame's.
   prove word_of(frame) == merged(word_of(old frame), word, @position, @width)
   proof merging_stores_number(self, word_of(old frame), frame, word)
   proof merging_keeps_others(self, old frame, frame, word)

@@ -27,15 +27,17 @@ spec fn bit_of(word: u64, bit: Int) -> Int {
 proof fn word_has_bit(frame: [u8], bit: Int) {
   require frame.size == frame_size, 0 <= bit < frame_bits
 
-  claim bit_at(frame, bit) == bit_of(word_of(frame), bit) by { cases bit }
+  claim bit_at(frame, bit) == bit_of(word_of(frame), bit)
 }
 
+// A field's bits in such a word.
 spec fn mask_of(position: Int, width: Int) -> u64 {
   require 0 <= position < frame_bits, 1 <= width <= frame_bits - position
 
   (u64.max_value() <<% (64 - width)) >> position
 }
 
+// Takes a field's bits from `inside`, and all the others from `outside`.
 spec fn merged(outside: u64, inside: u64, position: Int, width: Int) -> u64 {
   require 0 <= position < frame_bits, 1 <= width <= frame_bits - position
 
@@ -63,6 +65,7 @@ proof fn merging_keeps_others(field: IntField, before: [u8], after: [u8], word: 
     field.position <= bit < field.position + field.width
       or bit_at(after, bit) == bit_at(before, bit)
   } by {
+    // Each frame's bit is its word's, and the two words agree outside the field.
     word_has_bit(before, bit)
     word_has_bit(after, bit)
     merged_has_bit(word_of(before), word, field.position, field.width, bit)

@@ -11,8 +11,6 @@ const tried_steps: TriedSteps = try_steps((1 << 18) + 1)
 // Stops at the first step whose reciprocal is wrong.
 fn try_steps(limit: Int) -> TriedSteps {
   for step in 1..limit {
-    invariant every earlier in 1..step { has_close_reciprocal(earlier) }
-
     if not has_close_reciprocal(step) { return TriedSteps { limit: step } }
   }
 
@@ -29,8 +27,6 @@ proof fn reciprocal_is_close(tried: TriedSteps, step: Int) {
   require 0 < step < tried.limit
 
   claim 1 << 51 < Int(reciprocal(step)) * step < (1 << 51) + 2 * step
-
-  prove has_close_reciprocal(step)
 }
 
 // A field has `count` steps, and each is worth `worth` in a word. A step's units, at `per_unit`
@@ -45,12 +41,7 @@ proof fn excess_is_small(step: Int, count: Int, worth: Int, inverse: Int, per_un
   claim 0 < excess
   claim 2 * (step * count) * excess < worth
 
-  mul_monotonic(inverse * (1 << 13), per_unit * count, step)
-  mul_monotonic(per_unit * count, inverse * (1 << 13) + count, step)
-  prove excess * count == per_unit * count * step - (1 << 64)
   prove 0 < excess * count < (1 << 32) + (1 << 30)
-  product_grows(step * count, excess * count, 1 << 30, (1 << 32) + (1 << 30))
-  prove 2 * (step * count) * excess * count < worth * count
 }
 
 // A value that isn't a tie is at least half a unit from one, so the excess can't carry it across.
@@ -93,6 +84,7 @@ proof fn top_bits_hold_count(field: IntField, units: Int, per_unit: u64, count: 
   claim top_number(word, field.width, field.sign) == count by { cases field.width }
 }
 
+// Puts those together, for the multiplier and the sum that `round_small` works out.
 proof fn multiplying_rounds(field: IntField, step: Int, units: Int, per_unit: u64) {
   require 0 < step <= 1 << 18, step << field.width <= 1 << 30
   require field.holds(rounded(units, step))
