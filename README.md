@@ -86,16 +86,27 @@ A scaled field rounds by multiplying if its step is at most 2^18 of its Decimal'
 The demo builds all three commands in one buffer. bench/main.stet does 100 million reads and writes of a scaled field in under half a second. bench/traffic.stet writes, reads and changes a mix of commands, and then writes and reads a layout that's made at run time. Its 500 rounds of 100,000 frames take 2 to 4 s on one core of a shared server.
 
 ## What's proved, and what's tested
-Proved:
-- A layout accepts a field exactly when it has at least one bit, lies inside the frame, overlaps no earlier field, and has a usable step if it's scaled. A field that's refused leaves the layout as it was.
+Proved, for every position, width, sign and step, and every six-byte frame:
+- A whole number or a flag reads back as it was written. A quantity reads back as its nearest step, with ties going away from zero, whether its field multiplies or divides. The bits are in the order that's given above.
+- Setting a field leaves every other bit alone, so it never changes a field that it doesn't overlap.
 - A value is refused exactly when it doesn't fit, once it's rounded, and then the frame is unchanged.
-- A flag reads back as it was set, and setting it leaves every other bit alone.
-- Rounding by division picks the nearest step, with ties going away from zero. Only large fields round that way, and none of the commands' do.
-- A view's `get` and `set` never allocate, and never panic on a six-byte frame.
+- `min()` and `max()` are the lowest and highest values that a field holds. Each reads back exactly, and nothing between them is refused.
+- A layout accepts a field exactly when it has at least one bit, lies inside the frame, overlaps no earlier field, and has a usable step if it's scaled. A field that's refused leaves the layout as it was.
+- `begin` leaves the kind's code in bits 0 to 3, and zero in every other bit. `kind_of` finds a kind exactly when it's given six bytes that start with that kind's code.
+- A view's `get` and `set`, `begin` and `kind_of` never allocate, and never panic on a six-byte frame.
 
-For scaled fields, these are proved for the commands' Decimal types. The code is the same for any other.
+Where the proofs stop:
+- Scaled fields are proved for one Decimal type of each number of places, from 0 to 18. Your own type differs from one of those only by its name.
+- Rounding by multiplication starts from a float division, whose bits the prover can't follow. So the compiler tries it for all 262,144 steps that round that way, and the proof rests on that. It takes a float division to give the same answer at run time as it did there.
+- That nothing allocates is checked in the native code that's built here, and not in your program or in JavaScript.
+- A layout only knows its own fields. Views from two layouts, or from two copies of one, may overlap.
 
 Only tested:
-- Rounding by multiplication picks the nearest step, with ties going away from zero. test/ties.sh tries every width and step that rounds that way, at the ties at each end of the field and around zero, and other values are generated.
-- The shifts and masks of whole numbers and scaled fields: that a value reads back as it was written, and that setting a field leaves every other bit alone. They're compared with a plain version that works on binary digits, for every position, width and sign at both ends of its range, and on generated frames and values.
-- The commands' wire format, against frames that were worked out by hand.
+- Where each of the commands' fields lies, and its sign and step, against frames and ranges that were worked out by hand.
+- Which `LayoutError` a bad field gets, which field a `DoesNotFit` names, and their messages.
+- That the optimized program agrees with the proofs. test/ties.sh tries every width and step that rounds by multiplying, at the ties at each end of the field and around zero.
+- The speed. test/volume.sh allows 20 s for 200 million reads and writes.
+
+Checked at run time: that a frame is six bytes, wherever your program doesn't prove it.
+
+The claims are at the top of each function, the rules about several calls are in proved.stet, and the lemmas are in proofs/. The tests also compare the views with a plain version that works on binary digits, in case a claim says the wrong thing.
