@@ -48,7 +48,10 @@ LayoutError is Shown {
 
 // The fields of one kind of frame. A view can only come from a layout, so every view has been
 // checked against the others in its own.
-pub type Layout { taken: u64 }
+//
+// It can't be copied, since the original wouldn't know of a field that was added to the copy. Pass
+// it to a helper with `edit`.
+pub unique type Layout { taken: u64 }
 
 pub fn Layout.new() -> Layout {
   claim every bit in 0..frame_bits { not result.is_taken(bit) }
