@@ -8,7 +8,7 @@
 1. A value reads back as I wrote it, rounded to the field's nearest step, even the most negative one that the field holds.
 2. Setting a field leaves every other bit alone.
 3. A value that doesn't fit is refused, and my frame is unchanged. Every value that fits is accepted.
-4. A layout whose fields overlap, or run off the frame, is refused.
+4. A layout whose fields overlap, or run off the frame, is refused. A layout is never copied, so no field that I add to it goes unchecked.
 5. Reading and setting work on my own bytes, and allocate nothing.
 
 ## Other rules that a user would notice

@@ -42,6 +42,7 @@ Every view has `get(frame)` and `set(edit frame, value)`. A bad field fails with
 
 - **Bit order.** Bit 0 is the top bit of the first byte, and bit 47 the bottom bit of the last. A field's most significant bit comes first, and a signed field is in two's complement.
 - **Rounding.** A value goes to the nearest step, and a tie goes away from zero, so forward and reverse round alike. It's refused if the field doesn't hold that step.
+- **Layouts.** A layout can't be copied, so pass it to a helper as `edit layout`. If several kinds of frame start with the same fields, write a helper that adds those, as commands.stet does. Views can be copied freely.
 
 ## The three commands
 ```stet
@@ -99,7 +100,7 @@ Where the proofs stop:
 - Scaled fields are proved for one Decimal type of each number of places, from 0 to 18. Your own type differs from one of those only by its name.
 - Rounding by multiplication starts from a float division, whose bits the prover can't follow. So the compiler tries it for all 262,144 steps that round that way, and the proof rests on that. It takes a float division to give the same answer at run time as it did there.
 - That nothing allocates is checked in the native code that's built here, and not in your program or in JavaScript.
-- A layout only knows its own fields. Views from two layouts, or from two copies of one, may overlap.
+- A layout only knows its own fields. Views from two layouts may overlap.
 
 Only tested:
 - Where each of the commands' fields lies, and its sign and step, against frames and ranges that were worked out by hand.

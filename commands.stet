@@ -56,24 +56,18 @@ pub const signal: Signal = describe_signal()
 pub const turnout: Turnout = describe_turnout()
 
 const kind_width = 4
-const header = describe_header()
 
-// Each command adds its fields to a copy of this layout, so none can overlap the header.
-type Header { layout: Layout, address: IntField }
-
-fn describe_header() -> Header {
-  var layout = Layout()
-
+// Takes the bits that every command starts with, and returns the address's view.
+fn add_header(edit layout: Layout) -> IntField {
   // The kind has no view, since `begin` and `kind_of` are faster without one.
   _ = layout.add_int(position: 0, width: kind_width, sign: :unsigned)
-  address = layout.add_int(position: 4, width: 14, sign: :unsigned)
-  Header { layout, address }
+  layout.add_int(position: 4, width: 14, sign: :unsigned)
 }
 
 fn describe_throttle() -> Throttle {
-  var layout = header.layout
+  var layout = Layout()
   Throttle {
-    address: header.address,
+    address: add_header(edit layout),
     speed: layout.add_scaled(position: 18, width: 12, sign: :signed, step: Kmh(0.25)),
     ramp: layout.add_scaled(position: 30, width: 10, sign: :unsigned, step: Seconds(0.1)),
     headlight: layout.add_flag(position: 40),
@@ -83,9 +77,9 @@ fn describe_throttle() -> Throttle {
 }
 
 fn describe_signal() -> Signal {
-  var layout = header.layout
+  var layout = Layout()
   Signal {
-    address: header.address,
+    address: add_header(edit layout),
     red: layout.add_flag(position: 18),
     yellow: layout.add_flag(position: 19),
     green: layout.add_flag(position: 20),
@@ -96,9 +90,9 @@ fn describe_signal() -> Signal {
 }
 
 fn describe_turnout() -> Turnout {
-  var layout = header.layout
+  var layout = Layout()
   Turnout {
-    address: header.address,
+    address: add_header(edit layout),
     thrown: layout.add_flag(position: 18),
     trim: layout.add_scaled(position: 19, width: 10, sign: :signed, step: Degrees(0.1)),
     travel: layout.add_scaled(position: 29, width: 8, sign: :unsigned, step: Seconds(0.05)),
