@@ -94,7 +94,7 @@ Proved, for every position, width, sign and step, and every six-byte frame:
 - `min()` and `max()` are the lowest and highest values that a field holds. Each reads back exactly, and nothing between them is refused.
 - A layout accepts a field exactly when it has at least one bit, lies inside the frame, overlaps no earlier field, and has a usable step if it's scaled. A field that's refused leaves the layout as it was.
 - `begin` leaves the kind's code in bits 0 to 3, and zero in every other bit. `kind_of` finds a kind exactly when it's given six bytes that start with that kind's code.
-- A view's `get` and `set`, `begin` and `kind_of` never allocate, and never panic on a six-byte frame.
+- A view's `get` and `set`, `begin` and `kind_of` never allocate, and never panic on a six-byte frame. Adding a field never panics, and nor does `kind_of` on bytes of any size.
 
 Where the proofs stop:
 - Scaled fields are proved for one Decimal type of each number of places, from 0 to 18. Your own type differs from one of those only by its name.

@@ -1,5 +1,11 @@
 // This file is only here for its proofs. The package's users can't import it.
-import ./railbits { IntField, Layout, ScaledField, Sign, frame_size }
+
+// A function's claims leave out the calls that its `require` refuses. With this line, a `require`
+// that asks for more than a six-byte frame can't be proved where it's called below.
+must not panic
+
+import ./commands { Kind }
+import ./railbits { Flag, IntField, Layout, ScaledField, Sign, frame_size }
 
 pub data Request { position: Int, width: Int, sign: Sign }
 
@@ -23,6 +29,15 @@ pub fn views_are_apart(
   early.position + early.width <= late.position or late.position + late.width <= early.position
 }
 
+// Any field may be offered to any layout.
+pub fn adding_never_panics<Q: Decimal>(edit layout: Layout, request: Request, step: Q) {
+  claim never panics
+
+  _ = layout.add_scaled(request.position, request.width, request.sign, step) catch _ {}
+  _ = layout.add_int(request.position, request.width, request.sign) catch _ {}
+  _ = layout.add_flag(request.position) catch _ {}
+}
+
 // The rules below are about what a caller sees from the real calls, and use none of the definitions
 // that the views' own claims do.
 
@@ -36,6 +51,29 @@ pub fn int_reads_back(field: IntField, edit frame: [u8], value: Int) -> Bool {
   field.set(edit frame, value) catch _ { return not fits }
   fits and field.get(frame) == value
 }
+
+// A flag reads back.
+pub fn flag_reads_back(flag: Flag, edit frame: [u8], is_on: Bool) -> Bool {
+  require frame.size == frame_size
+
+  claim result
+
+  flag.set(edit frame, is_on)
+  flag.get(frame) == is_on
+}
+
+// A frame has the kind that it was begun with, whatever it held before.
+pub fn kind_reads_back(edit frame: [u8], kind: Kind) -> Bool {
+  require frame.size == frame_size
+
+  claim result
+
+  commands.begin(edit frame, kind)
+  commands.kind_of(frame) == kind
+}
+
+// Bytes that came from elsewhere may have any size and any contents.
+pub fn kind_of_never_panics(bytes: [u8]) { _ = commands.kind_of(bytes) }
 
 // Setting a field never changes what's read from one that it doesn't overlap.
 pub fn neighbor_keeps_value(
@@ -118,11 +156,14 @@ pub fn use_every_decimal(request: Request, step: Int, value: Int) {
 
 // Reaches every generic function of the package, and the rules above. Add any new one here.
 fn use_decimal<Q: Decimal>(request: Request, step: Q, value: Q) {
+  claim never panics
+
   var layout = Layout(), frame = [u8(0); frame_size]
   field = layout.add_scaled(request.position, request.width, request.sign, step) catch _ { return }
 
   _ = quantity_reads_back(field, edit frame, value)
   _ = ends_read_back(field, edit frame, is_lowest: true)
+  adding_never_panics(edit layout, request, step)
 }
 
 type Places0 = Decimal(0)
