@@ -8,7 +8,7 @@ pub module
 
 must not panic
 
-import ./railbits { Flag, IntField, Layout, ScaledField, bit_at, frame_bits, frame_size }
+import ./railbits { Flag, IntField, Layout, ScaledField, bit_at, frame_size }
 
 // Each quantity has its own type, so a speed can't be written to an angle. They have more places
 // than the fields' steps need, so that a value that was worked out is rounded by its field.
@@ -105,7 +105,7 @@ pub inline fn begin(edit frame: [u8], kind: Kind) {
 
   claim never allocates
   claim kind_in(frame) == kind
-  claim every bit in 4..frame_bits { bit_at(frame, bit) == 0 }
+  claim every bit in 4..48 { bit_at(frame, bit) == 0 }
 
   // `fill` would be a call, and the next `set` would have to wait for its stores.
   frame.store_be32(0, u32(kind.code << (32 - kind_width)))

@@ -54,7 +54,7 @@ LayoutError is Shown {
 pub unique type Layout { taken: u64 }
 
 pub fn Layout.new() -> Layout {
-  claim every bit in 0..frame_bits { not result.is_taken(bit) }
+  claim every bit in 0..48 { not result.is_taken(bit) }
 
   Layout { taken: 0 }
 }
@@ -390,7 +390,8 @@ inline fn load(frame: [u8]) -> Int {
 }
 
 // The claims are written in terms of these definitions, which go a bit at a time and are never
-// compiled.
+// compiled. They spell out the frame's 48 bits, so that a slip in `frame_bits` can't change the
+// claims too.
 
 pub spec fn bit_at(frame: [u8], bit: Int) -> Int { (Int(frame[bit / 8]) >> (7 - bit % 8)) % 2 }
 
@@ -410,7 +411,7 @@ pub spec fn IntField.worth_of_bit(self, frame: [u8], i: Int) -> Int {
 }
 
 pub spec fn IntField.others_are_unchanged(self, before: [u8], after: [u8]) -> Bool {
-  every bit in 0..frame_bits {
+  every bit in 0..48 {
     @position <= bit < @position + @width or bit_at(after, bit) == bit_at(before, bit)
   }
 }
@@ -432,26 +433,24 @@ pub spec fn rounded(units: Int, step: Int) -> Int {
 
 // Whether a step is positive, and a Decimal has room for every multiple that such a field holds.
 pub spec fn is_usable_step(step: Int, width: Int, sign: Sign) -> Bool {
-  step > 0 and 1 <= width <= frame_bits and match sign {
+  step > 0 and 1 <= width <= 48 and match sign {
     :signed => -(1 << (width - 1)) * step >= Int.min_value()
     :unsigned => ((1 << width) - 1) * step <= Int.max_value()
   }
 }
 
-pub spec fn Layout.is_taken(self, bit: Int) -> Bool {
-  0 <= bit < frame_bits and (@taken >> bit) & 1 == 1
-}
+pub spec fn Layout.is_taken(self, bit: Int) -> Bool { 0 <= bit < 48 and (@taken >> bit) & 1 == 1 }
 
 pub spec fn Layout.has_room(self, position: Int, width: Int) -> Bool {
   width >= 1
     and position >= 0
-    and position + width <= frame_bits
+    and position + width <= 48
     and every bit in position..position + width { not @is_taken(bit) }
 }
 
 // Whether the layout has all of the bits that it had before, and just these as well.
 pub spec fn Layout.has_gained(self, before: Layout, position: Int, width: Int) -> Bool {
-  every bit in 0..frame_bits {
+  every bit in 0..48 {
     @is_taken(bit) == (before.is_taken(bit) or position <= bit < position + width)
   }
 }
