@@ -90,9 +90,9 @@ The demo builds all three commands in one buffer. bench/main.stet does 100 milli
 Proved, for every position, width, sign and step, and every six-byte frame:
 - A whole number or a flag reads back as it was written. A quantity reads back as its nearest step, with ties going away from zero, whether its field multiplies or divides. The bits are in the order that's given above.
 - Setting a field leaves every other bit alone, so it never changes a field that it doesn't overlap.
-- A value is refused exactly when it doesn't fit, once it's rounded, and then the frame is unchanged.
+- A value is refused exactly when it doesn't fit, once it's rounded, and then the frame is unchanged. The `DoesNotFit` names that field.
 - `min()` and `max()` are the lowest and highest values that a field holds. Each reads back exactly, and nothing between them is refused.
-- A layout accepts a field exactly when it has at least one bit, lies inside the frame, overlaps no earlier field, and has a usable step if it's scaled. A field that's refused leaves the layout as it was.
+- A layout accepts a field exactly when it has at least one bit, lies inside the frame, overlaps no earlier field, and has a usable step if it's scaled. A field that's refused leaves the layout as it was, and its `LayoutError` names a fault that it really has.
 - `begin` leaves the kind's code in bits 0 to 3, and zero in every other bit. `kind_of` finds a kind exactly when it's given six bytes that start with that kind's code.
 - A view's `get` and `set`, `begin` and `kind_of` never allocate, and never panic on a six-byte frame. Adding a field never panics, and nor does `kind_of` on bytes of any size.
 
@@ -104,7 +104,7 @@ Where the proofs stop:
 
 Only tested:
 - Where each of the commands' fields lies, and its sign and step, against frames and ranges that were worked out by hand.
-- Which `LayoutError` a bad field gets, which field a `DoesNotFit` names, and their messages.
+- The errors' messages, and which `LayoutError` a field gets if it has several faults.
 - That the optimized program agrees with the proofs. test/ties.sh tries every width and step that rounds by multiplying, at the ties at each end of the field and around zero.
 - The speed. test/volume.sh allows 20 s for 200 million reads and writes.
 

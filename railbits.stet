@@ -68,6 +68,7 @@ pub fn Layout.add_int(edit self, position: Int, width: Int, sign: Sign) -> IntFi
   }
 
   claim if succeeds { @has_gained(old self, position, width) } else { identical(self, old self) }
+  claim if fails LayoutError(error) { (old self).explains(error, position, width) }
 
   field = @check_room(position, width, sign)
   @occupy(field)
@@ -92,6 +93,13 @@ pub fn Layout.add_scaled<Q: Decimal>(
   }
 
   claim if succeeds { @has_gained(old self, position, width) } else { identical(self, old self) }
+  claim if fails LayoutError(error) {
+    match error {
+      :step_not_positive => step.units <= 0
+      :step_too_large => step.units > 0 and not is_usable_step(step.units, width, sign)
+      else => (old self).explains(error, position, width)
+    }
+  }
 
   steps = @check_room(position, width, sign)
   if step.units <= 0 { fail :step_not_positive }
@@ -105,6 +113,7 @@ pub fn Layout.add_flag(edit self, position: Int) -> Flag fails LayoutError {
   claim succeeds == (old self).has_room(position, 1)
   claim if succeeds { result.bit.position == position }
   claim if succeeds { @has_gained(old self, position, 1) } else { identical(self, old self) }
+  claim if fails LayoutError(error) { (old self).explains(error, position, 1) }
 
   Flag { bit: @add_int(position, 1, :unsigned) }
 }
@@ -166,6 +175,7 @@ pub inline fn IntField.set(self, edit frame: [u8], value: Int) fails DoesNotFit 
   claim never allocates
   claim succeeds == @holds(value)
   claim if fails { frame == old frame }
+  claim if fails DoesNotFit(refusal) { refusal.position == @position and refusal.width == @width }
   claim if succeeds { @value_in(frame) == value }
   claim @others_are_unchanged(old frame, frame)
 
@@ -213,6 +223,10 @@ pub inline fn ScaledField.set(self, edit frame: [u8], value: Q) fails DoesNotFit
   claim never allocates
   claim succeeds == @steps.holds(rounded(value.units, @step.units))
   claim if fails { frame == old frame }
+  claim if fails DoesNotFit(refusal) {
+    refusal.position == @steps.position and refusal.width == @steps.width
+  }
+
   claim if succeeds { @steps.value_in(frame) == rounded(value.units, @step.units) }
   claim @steps.others_are_unchanged(old frame, frame)
 
@@ -446,6 +460,18 @@ pub spec fn Layout.has_room(self, position: Int, width: Int) -> Bool {
     and position >= 0
     and position + width <= 48
     and every bit in position..position + width { not @is_taken(bit) }
+}
+
+// Whether an error says something true about why a field can't go here.
+pub spec fn Layout.explains(self, error: LayoutError, position: Int, width: Int) -> Bool {
+  match error {
+    :no_bits => width < 1
+    :outside_frame => position < 0 or position + width > 48
+    :overlap(bit) => position <= bit < position + width
+      and @is_taken(bit)
+      and every earlier in position..bit { not @is_taken(earlier) }
+    :step_not_positive | :step_too_large => false
+  }
 }
 
 // Whether the layout has all of the bits that it had before, and just these as well.
