@@ -3,6 +3,8 @@
 ## Open questions
 - **Does a value fit if it's just past a field's end, but rounds back inside?** Here it does. A value is rounded first, and refused only if its nearest step isn't one that the field holds. So a field that ends at 511.75, in steps of 0.25, takes 511.8 and refuses 511.875.
 - **Should a view hold on to the frame?** A Stet record can't keep a writable borrow, so a view that held the bytes would have to copy them. Here a view holds only the field's description, and is given the caller's bytes at each call.
+- **Should a command's view refuse a frame of another kind?** Here it doesn't look, so `throttle.speed.set` of -100 on a signal's frame lights its red and green lamps. The alternative is a view that checks the kind, which would make every `get` able to fail.
+- **Should a signal's speed limit round to the nearest step?** Here it does, as the spec says of every field. So a limit of 43 km/h is shown as 45, and one of 2 km/h becomes 0, which leaves the indicator dark. The alternative is to refuse a limit that isn't a multiple of 5.
 
 ## Rules that must always hold
 1. A value reads back as I wrote it, rounded to the field's nearest step, even the most negative one that the field holds.
