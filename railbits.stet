@@ -15,6 +15,8 @@ part proofs/bits, proofs/rounding
 pub const frame_size = 6
 pub const frame_bits = 8 * frame_size
 
+const max_check_width = 16
+
 pub type Sign = unsigned | signed
 
 // Why a value was refused. It names the field by where it lies.
@@ -33,6 +35,11 @@ pub type LayoutError =
   | overlap(Int)  // The first of its bits that another field has.
   | step_not_positive
   | step_too_large  // Some of the field's values would overflow its Decimal type.
+  | check_too_wide
+  | pattern_does_not_fit
+  | pattern_not_odd  // Such a check could miss a single flipped bit.
+  | start_does_not_fit
+  | second_check
 
 LayoutError is Shown {
   fn text(self) -> Text {
@@ -42,6 +49,11 @@ LayoutError is Shown {
       :overlap(bit) => "bit {bit} already belongs to another field"
       :step_not_positive => "a field's step has to be more than 0"
       :step_too_large => "the field's range is too large for its type"
+      :check_too_wide => "a check can be at most {max_check_width} bits wide"
+      :pattern_does_not_fit => "a check's pattern has to fit its width, unsigned"
+      :pattern_not_odd => "a check's pattern has to be odd"
+      :start_does_not_fit => "a check's start has to fit its width, unsigned"
+      :second_check => "the layout already has a check field"
     }
   }
 }
@@ -51,12 +63,12 @@ LayoutError is Shown {
 //
 // It can't be copied, since the original wouldn't know of a field that was added to the copy. Pass
 // it to a helper with `edit`.
-pub unique type Layout { taken: u64 }
+pub unique type Layout { taken: u64, pub readonly has_check: Bool }
 
 pub fn Layout.new() -> Layout {
   claim every bit in 0..48 { not result.is_taken(bit) }
 
-  Layout { taken: 0 }
+  Layout { taken: 0, has_check: false }
 }
 
 // Adds a whole number.
@@ -116,6 +128,25 @@ pub fn Layout.add_flag(edit self, position: Int) -> Flag fails LayoutError {
   claim if fails LayoutError(error) { (old self).explains(error, position, 1) }
 
   Flag { bit: @add_int(position, 1, :unsigned) }
+}
+
+// Adds the layout's one check field, which holds a CRC of all the frame's other bits.
+pub fn Layout.add_check(
+  edit self,
+  position: Int,
+  width: Int,
+  pattern: Int,
+  start: Int,
+) -> CheckField fails LayoutError {
+  if width < 1 { fail :no_bits }
+  if width > max_check_width { fail :check_too_wide }
+  if pattern < 0 or pattern >= 1 << width { fail :pattern_does_not_fit }
+  if pattern % 2 == 0 { fail :pattern_not_odd }
+  if start < 0 or start >= 1 << width { fail :start_does_not_fit }
+  if @has_check { fail :second_check }
+  bits = @add_int(position, width, :unsigned)
+  @has_check = true
+  CheckField { bits, pattern, start }
 }
 
 fn Layout.check_room(self, position: Int, width: Int, sign: Sign) -> IntField fails LayoutError {
@@ -254,8 +285,7 @@ inline fn IntField.is_small(self, step: Int) -> Bool {
 // complement, with a fraction of a step below it.
 //
 // All but the last line's product and sum depends only on the field, so the compiler works it out
-// for a constant one, and moves it out of a caller's loop for another. The view doesn't store it,
-// because a new field would break callers' patterns such as `ScaledField { steps, step }`.
+// for a constant one, and moves it out of a caller's loop for another.
 inline fn IntField.round_small(self, units: Int, step: Int) -> u64 fails DoesNotFit {
   require step > 0, @is_small(step)
 
@@ -317,6 +347,61 @@ inline fn Flag.byte(self) -> Int { @bit.position >> 3 }
 
 // How many of its byte's bits come after the flag.
 inline fn Flag.shift(self) -> Int { 7 - (@bit.position & 7) }
+
+// A view of a frame's check. `bits` views the same bits as the plain number that's stored.
+pub type CheckField {
+  pub readonly bits: IntField,
+  pub readonly pattern: Int,
+  pub readonly start: Int,
+}
+  where bits.width <= max_check_width,
+    bits.sign is :unsigned,
+    0 <= pattern < 1 << bits.width,
+    pattern % 2 == 1,
+    0 <= start < 1 << bits.width
+
+// Stores the check of the frame's other bits. Setting a field doesn't, so seal a frame last.
+pub inline fn CheckField.seal(self, edit frame: [u8]) {
+  require frame.size == frame_size
+
+  claim never allocates
+
+  @bits.put(edit frame, @crc(frame) >> @bits.position)
+}
+
+// Whether the check that's stored is the right one for the frame's other bits.
+pub inline fn CheckField.is_intact(self, frame: [u8]) -> Bool {
+  require frame.size == frame_size
+
+  claim never allocates
+
+  @bits.get(frame) == Int(@crc(frame) >> (64 - @bits.width))
+}
+
+// Returns the frame's check in a word's top bits.
+//
+// The frame's bits are all exclusive-ored into that word at the outset. Each shift then brings up
+// the next, so the word's top bit says whether that one differs from the check's top bit.
+inline fn CheckField.crc(self, frame: [u8]) -> u64 {
+  require frame.size == frame_size
+
+  pattern = @bits.at_top(@pattern)
+  var word = @bits.at_top(@start) ^ @bits.cut_from(u64.wrap(load(frame)))
+  for _ in 0..frame_bits - @bits.width {
+    word = (word <<% 1) ^ (if word >> 63 == 1 { pattern } else { 0 })
+  }
+
+  word
+}
+
+// Moves a number of the field's width to a word's top bits.
+inline fn IntField.at_top(self, number: Int) -> u64 { u64.wrap(number) <<% (64 - @width) }
+
+// Drops the field's bits from a word whose top 48 bits stand for a frame, and closes the gap.
+inline fn IntField.cut_from(self, word: u64) -> u64 {
+  later = u64.max_value() >> @position
+  (word & ~later) | ((word <<% @width) & later)
+}
 
 // Works on the magnitude, so that one unsigned division serves both signs. A u64 has room for any
 // magnitude and half a step more. The wraps only negate, and lose nothing, even for the lowest Int.
@@ -470,7 +555,7 @@ pub spec fn Layout.explains(self, error: LayoutError, position: Int, width: Int)
     :overlap(bit) => position <= bit < position + width
       and @is_taken(bit)
       and every earlier in position..bit { not @is_taken(earlier) }
-    :step_not_positive | :step_too_large => false
+    else => false
   }
 }
 

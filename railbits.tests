@@ -150,6 +150,11 @@ test "a refusal says what was wrong" {
   expect "{LayoutError.overlap(17)}" == "bit 17 already belongs to another field"
   expect "{LayoutError.step_not_positive}" == "a field's step has to be more than 0"
   expect "{LayoutError.step_too_large}" == "the field's range is too large for its type"
+  expect "{LayoutError.check_too_wide}" == "a check can be at most 16 bits wide"
+  expect "{LayoutError.pattern_does_not_fit}" == "a check's pattern has to fit its width, unsigned"
+  expect "{LayoutError.pattern_not_odd}" == "a check's pattern has to be odd"
+  expect "{LayoutError.start_does_not_fit}" == "a check's start has to fit its width, unsigned"
+  expect "{LayoutError.second_check}" == "the layout already has a check field"
 }
 
 type Volts = Decimal(3)
@@ -341,4 +346,115 @@ test "a flag is one bit, wherever it is" (before: Frame, is_on: Bool) {
 
   expect layout.add_flag(7) fails :overlap(7)
   expect layout.add_flag(frame_bits) fails :outside_frame
+}
+
+fn lone_check(position: Int, width: Int, pattern: Int, start: Int) -> CheckField {
+  var layout = Layout()
+  layout.add_check(position, width, pattern, start)
+}
+
+test "a check with pattern 1 is the exclusive-or of the other bytes, as in a DCC packet" {
+  var buffer: List<u8> = [0xff, 0xd1, 0x78, 0xec, 0x02, 0x0a, 0x00, 0xff]
+  lone_check(position: 40, width: 8, pattern: 1, start: 0).seal(edit buffer[1..7])
+  expect buffer == [0xff, 0xd1, 0x78, 0xec, 0x02, 0x0a, 0x4d, 0xff]
+}
+
+test "a check in the middle of a frame" {
+  check = lone_check(position: 12, width: 8, pattern: 7, start: 255)
+  expect (check.bits.position, check.bits.width, check.pattern, check.start) == (12, 8, 7, 255)
+  var frame: Frame = [0x12, 0x34, 0x56, 0x78, 0x9a, 0xbc]
+  expect not check.is_intact(frame)
+  for _ in 0..2 {
+    check.seal(edit frame)
+    expect frame == [0x12, 0x37, 0xa6, 0x78, 0x9a, 0xbc] and check.is_intact(frame)
+  }
+}
+
+test "a check that's refused says why, and leaves the layout as it was" {
+  var layout = Layout()
+  for width in [0, -1, Int.min_value()] { expect layout.add_check(0, width, 5, 31) fails :no_bits }
+  for width in [17, 64, Int.max_value()] {
+    expect layout.add_check(0, width, 5, 31) fails :check_too_wide
+  }
+
+  for pattern in [0, 4] {
+    expect layout.add_check(0, 5, pattern, 31) fails :pattern_not_odd
+  }
+
+  for number in [32, 33, -1, Int.min_value(), Int.max_value()] {
+    expect layout.add_check(0, 5, number, 31) fails :pattern_does_not_fit
+    expect layout.add_check(0, 5, 5, number) fails :start_does_not_fit
+  }
+
+  for position in [44, -1, Int.min_value(), Int.max_value()] {
+    expect layout.add_check(position, 5, 5, 31) fails :outside_frame
+  }
+
+  expect layout.add_check(0, 5, 5, 31) succeeds
+  expect layout.add_flag(4) fails :overlap(4)
+  expect layout.add_check(20, 5, 5, 31) fails :second_check
+  expect layout.add_flag(20) succeeds
+  expect layout.add_check(each(0, 30, 44), 5, 5, 31) fails :second_check
+}
+
+test "a check that overlaps a field doesn't count as the layout's one check" {
+  var layout = Layout()
+  _ = layout.add_flag(15)
+  expect layout.add_check(0, 16, 0xffff, 0xffff) fails :overlap(15)
+  expect layout.add_check(16, 16, 0xffff, 0xffff) succeeds
+}
+
+// Returns the frame's digits once it's sealed.
+fn plain_seal(check: CheckField, frame: [u8]) -> Text {
+  digits = digits_of(frame)
+  before = digits[..check.bits.position]
+  after = digits[check.bits.position + check.bits.width..]
+  count = Int(2).pow(check.bits.width)
+  var number = check.start
+  for digit in (before + after).bytes {
+    differs = (digit == '1') != (number >= count / 2)
+    number = number * 2 % count
+    if differs { number ^= check.pattern }
+  }
+
+  "{before}{number.to_radix(2, check.bits.width)}{after}"
+}
+
+fn expect_plain_seal(check: CheckField, before: Frame) {
+  var frame = copy before
+  check.seal(edit frame)
+  expect digits_of(frame) == plain_seal(check, before) and check.is_intact(frame)
+  expect check.is_intact(before) == (frame == before)
+  for bit in 0..frame_bits {
+    var damaged = copy frame
+    damaged[bit / 8] ^= u8(0x80) >> (bit % 8)
+    expect not check.is_intact(damaged)
+  }
+}
+
+type CheckWidth = Int where 1 <= it <= 16
+
+test "sealing matches the plain version, and any one flip is noticed" (
+  place: u8,
+  width: CheckWidth,
+  pattern: u16,
+  start: u16,
+  frame: Frame,
+) {
+  count = 1 << width
+  check =
+    lone_check(Int(place) % (49 - width), width, (Int(pattern) % count) | 1, Int(start) % count)
+  expect_plain_seal(check, frame)
+}
+
+test "a check of every width, in every position" {
+  width = each(1..=16)
+  highest = (1 << width) - 1
+  for position in 0..=frame_bits - width {
+    for (pattern, start) in [(1, highest), (highest, 0), (0x1021 & highest, 0x1d0f & highest)] {
+      expect_plain_seal(lone_check(position, width, pattern, start), [
+        0xd1, 0x78, 0xec, 0x02, 0x0a, 0x4d,
+      ])
+    }
+  }
 }
