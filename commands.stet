@@ -1,14 +1,14 @@
 // The three commands: throttle, signal and turnout.
 //
 // Every frame starts with its kind, in bits 0 to 3, and the address of the decoder that it's for,
-// in bits 4 to 17. A view doesn't look at the kind, so ask `kind_of` before you read a frame that
-// came from elsewhere.
+// in bits 4 to 17. It ends with its check, in bits 43 to 47. A view doesn't look at the kind, so
+// ask `kind_of` before you read a frame that came from elsewhere.
 
 pub module
 
 must not panic
 
-import ./railbits { Flag, IntField, Layout, ScaledField, bit_at, frame_size }
+import ./railbits { CheckField, Flag, IntField, Layout, ScaledField, bit_at, frame_size }
 
 // Each quantity has its own type, so a speed can't be written to an angle. They have more places
 // than the fields' steps need, so that a value that was worked out is rounded by its field.
@@ -31,6 +31,7 @@ pub data Throttle {
   headlight: Flag,
   horn: Flag,
   emergency_stop: Flag,
+  check: CheckField,
 }
 
 pub data Signal {
@@ -41,6 +42,7 @@ pub data Signal {
   flashing: Flag,
   speed_limit: ScaledField<Kmh>,     // What the speed indicator shows. It's dark at 0.
   brightness: ScaledField<Percent>,  // How much brighter than usual the lamps are, or dimmer.
+  check: CheckField,
 }
 
 pub data Turnout {
@@ -48,6 +50,7 @@ pub data Turnout {
   thrown: Flag,                  // Whether the diverging route is set.
   trim: ScaledField<Degrees>,    // Moves the servo's end stop either way.
   travel: ScaledField<Seconds>,  // How long the blades take to cross.
+  check: CheckField,
 }
 
 // These are worked out when the program is built, so a mistake in a layout stops the build.
@@ -64,6 +67,11 @@ fn add_header(edit layout: Layout) -> IntField {
   layout.add_int(position: 4, width: 14, sign: :unsigned)
 }
 
+// Takes the bits that every command ends with, and returns the check's view.
+fn add_trailer(edit layout: Layout) -> CheckField {
+  layout.add_check(position: 43, width: 5, pattern: 5, start: 31)
+}
+
 fn describe_throttle() -> Throttle {
   var layout = Layout()
   Throttle {
@@ -73,6 +81,7 @@ fn describe_throttle() -> Throttle {
     headlight: layout.add_flag(position: 40),
     horn: layout.add_flag(position: 41),
     emergency_stop: layout.add_flag(position: 42),
+    check: add_trailer(edit layout),
   }
 }
 
@@ -86,6 +95,7 @@ fn describe_signal() -> Signal {
     flashing: layout.add_flag(position: 21),
     speed_limit: layout.add_scaled(position: 22, width: 6, sign: :unsigned, step: Kmh(5)),
     brightness: layout.add_scaled(position: 28, width: 8, sign: :signed, step: Percent(0.5)),
+    check: add_trailer(edit layout),
   }
 }
 
@@ -96,6 +106,7 @@ fn describe_turnout() -> Turnout {
     thrown: layout.add_flag(position: 18),
     trim: layout.add_scaled(position: 19, width: 10, sign: :signed, step: Degrees(0.1)),
     travel: layout.add_scaled(position: 29, width: 8, sign: :unsigned, step: Seconds(0.05)),
+    check: add_trailer(edit layout),
   }
 }
 

@@ -76,3 +76,18 @@ test "a frame's kind depends only on its first four bits" {
     expect kind_of([u8(first), 0xff, 0xff, 0xff, 0xff, 0xff]) == expected
   }
 }
+
+test "every command has the same check" {
+  check = each(throttle.check, signal.check, turnout.check)
+  expect (check.bits.position, check.bits.width, check.pattern, check.start) == (43, 5, 5, 31)
+}
+
+test "a view neither writes nor tests the check" {
+  var frame = [u8(0x14), 0x5e, 0x3d, 0xac, 0x19, 0x82]
+  expect throttle.check.is_intact(frame)
+  throttle.horn.set(edit frame, true)
+  expect frame == [0x14, 0x5e, 0x3d, 0xac, 0x19, 0xc2] and not throttle.check.is_intact(frame)
+  expect throttle.speed.get(frame) == -37.25 and kind_of(frame) == :throttle
+  throttle.check.seal(edit frame)
+  expect frame == [0x14, 0x5e, 0x3d, 0xac, 0x19, 0xc8] and throttle.check.is_intact(frame)
+}
