@@ -24,6 +24,62 @@ pub table Kind | code: Int {
   turnout      | 3
 }
 
+// A whole command, as a plain value. Its fields have the same names as their views below.
+pub type Command = throttle(ThrottleCommand) | signal(SignalCommand) | turnout(TurnoutCommand)
+
+pub data ThrottleCommand {
+  address: Int,
+  speed: Kmh,
+  ramp: Seconds,
+  headlight: Bool = false,
+  horn: Bool = false,
+  emergency_stop: Bool = false,
+}
+
+pub data SignalCommand {
+  address: Int,
+  red: Bool = false,
+  yellow: Bool = false,
+  green: Bool = false,
+  flashing: Bool = false,
+  speed_limit: Kmh,
+  brightness: Percent,
+}
+
+pub data TurnoutCommand { address: Int, thrown: Bool = false, trim: Degrees, travel: Seconds }
+
+// The first of a command's fields whose value doesn't fit, with that value as it was given.
+pub type WriteError =
+  | address(Kind, Int)
+  | speed(Kmh)
+  | ramp(Seconds)
+  | speed_limit(Kmh)
+  | brightness(Percent)
+  | trim(Degrees)
+  | travel(Seconds)
+
+WriteError is Shown {
+  fn text(self) -> Text {
+    match self {
+      :address(kind, value) => {
+        field = throttle.address  // It's the same for every kind.
+        "{kind.name} address {value} is outside {field.min()} to {field.max()}"
+      }
+      :speed(value) => out_of_range("throttle speed", value, throttle.speed)
+      :ramp(value) => out_of_range("throttle ramp", value, throttle.ramp)
+      :speed_limit(value) => out_of_range("signal speed_limit", value, signal.speed_limit)
+      :brightness(value) => out_of_range("signal brightness", value, signal.brightness)
+      :trim(value) => out_of_range("turnout trim", value, turnout.trim)
+      :travel(value) => out_of_range("turnout travel", value, turnout.travel)
+    }
+  }
+}
+
+fn out_of_range<Q: Decimal>(name: Str, value: Q, field: ScaledField<Q>) -> Text {
+  "{name} {value} is outside {field.min()} to {field.max()}"
+}
+
+// The views of each command's fields.
 pub data Throttle {
   address: IntField,
   speed: ScaledField<Kmh>,     // A scale speed, which is negative in reverse.
@@ -57,6 +113,9 @@ pub data Turnout {
 pub const throttle: Throttle = describe_throttle()
 pub const signal: Signal = describe_signal()
 pub const turnout: Turnout = describe_turnout()
+
+// Every kind has the same check, so it can be used without knowing a frame's kind.
+const command_check: CheckField = throttle.check
 
 const kind_width = 4
 
@@ -131,6 +190,55 @@ pub inline fn kind_of(bytes: [u8]) -> Kind? {
   if bytes.size != frame_size { return none }
   code = Int(bytes[0] >> (8 - kind_width))
   Kind.all.first_where(kind => kind.code == code)
+}
+
+// Replaces the frame with the command, rounded and sealed. If a value doesn't fit, it fails and
+// changes nothing.
+pub fn write(edit frame: [u8], command: Command) fails WriteError {
+  require frame.size == frame_size
+
+  claim never allocates
+
+  // The frame isn't touched until every value has been accepted.
+  var draft = [u8(0); frame_size]
+  match command {
+    :throttle(values) => values.pack(edit draft)
+    :signal(values) => values.pack(edit draft)
+    :turnout(values) => values.pack(edit draft)
+  }
+
+  command_check.seal(edit draft)
+  frame.copy_from(draft)
+}
+
+// Each `pack` sets its fields in bit order, so that the first that doesn't fit is the one refused.
+inline fn ThrottleCommand.pack(self, edit frame: [u8; frame_size]) fails WriteError {
+  begin(edit frame, :throttle)
+  throttle.address.set(edit frame, @address) catch _ { fail :address(:throttle, @address) }
+  throttle.speed.set(edit frame, @speed) catch _ { fail :speed(@speed) }
+  throttle.ramp.set(edit frame, @ramp) catch _ { fail :ramp(@ramp) }
+  throttle.headlight.set(edit frame, @headlight)
+  throttle.horn.set(edit frame, @horn)
+  throttle.emergency_stop.set(edit frame, @emergency_stop)
+}
+
+inline fn SignalCommand.pack(self, edit frame: [u8; frame_size]) fails WriteError {
+  begin(edit frame, :signal)
+  signal.address.set(edit frame, @address) catch _ { fail :address(:signal, @address) }
+  signal.red.set(edit frame, @red)
+  signal.yellow.set(edit frame, @yellow)
+  signal.green.set(edit frame, @green)
+  signal.flashing.set(edit frame, @flashing)
+  signal.speed_limit.set(edit frame, @speed_limit) catch _ { fail :speed_limit(@speed_limit) }
+  signal.brightness.set(edit frame, @brightness) catch _ { fail :brightness(@brightness) }
+}
+
+inline fn TurnoutCommand.pack(self, edit frame: [u8; frame_size]) fails WriteError {
+  begin(edit frame, :turnout)
+  turnout.address.set(edit frame, @address) catch _ { fail :address(:turnout, @address) }
+  turnout.thrown.set(edit frame, @thrown)
+  turnout.trim.set(edit frame, @trim) catch _ { fail :trim(@trim) }
+  turnout.travel.set(edit frame, @travel) catch _ { fail :travel(@travel) }
 }
 
 // The kind that some bytes have on the wire. It spells the codes out, so that a slip in Kind's

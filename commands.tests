@@ -91,3 +91,101 @@ test "a view neither writes nor tests the check" {
   throttle.check.seal(edit frame)
   expect frame == [0x14, 0x5e, 0x3d, 0xac, 0x19, 0xc8] and throttle.check.is_intact(frame)
 }
+
+type Frame = [u8; frame_size]
+
+const reversing = ThrottleCommand { address: 4472, speed: -37.3, ramp: 2.5, headlight: true }
+
+const caution = SignalCommand {
+  address: 12,
+  yellow: true,
+  flashing: true,
+  speed_limit: 43,
+  brightness: -64,
+}
+
+const diverging = TurnoutCommand { address: 16_383, thrown: true, trim: -51.2, travel: 12.75 }
+
+fn written(command: Command) -> Frame {
+  var frame = [u8(0xff); frame_size]
+  write(edit frame, command)
+  frame
+}
+
+test "a whole command is rounded and sealed, with its spare bits zero" {
+  expect written(:throttle(reversing)) == [0x14, 0x5e, 0x3d, 0xac, 0x19, 0x82]
+  expect written(:signal(caution)) == [0x20, 0x03, 0x14, 0x98, 0x00, 0x14]
+  expect written(:turnout(diverging)) == [0x3f, 0xff, 0xf0, 0x07, 0xf8, 0x10]
+}
+
+test "a command is written into the caller's buffer" {
+  var buffer = List.filled(8, u8(0xff))
+  write(edit buffer[1..7], :throttle(reversing))
+  expect buffer == [0xff, 0x14, 0x5e, 0x3d, 0xac, 0x19, 0x82, 0xff]
+}
+
+fn expect_refused(command: Command, error: WriteError, message: Str) {
+  var frame = written(:throttle(reversing))
+  write(edit frame, command) catch refusal {
+    expect refusal == error and "{refusal}" == message
+    expect frame == [0x14, 0x5e, 0x3d, 0xac, 0x19, 0x82]
+    return
+  }
+
+  panic("the command was accepted")
+}
+
+test "a throttle is refused for its first value that doesn't fit" {
+  expect_refused(
+    :throttle(ThrottleCommand { address: -1, speed: 600, ramp: 200 }),
+    :address(:throttle, -1),
+    "throttle address -1 is outside 0 to 16383",
+  )
+  expect_refused(
+    :throttle(ThrottleCommand { address: 3, speed: 600, ramp: 200 }),
+    :speed(600),
+    "throttle speed 600.000 is outside -512.000 to 511.750",
+  )
+  expect_refused(
+    :throttle(ThrottleCommand { address: 3, speed: 511.874, ramp: 102.35 }),
+    :ramp(102.35),
+    "throttle ramp 102.350 is outside 0.000 to 102.300",
+  )
+}
+
+test "a signal is refused for its first value that doesn't fit" {
+  expect_refused(
+    :signal(SignalCommand { address: 16_384, speed_limit: 320, brightness: 0 }),
+    :address(:signal, 16_384),
+    "signal address 16384 is outside 0 to 16383",
+  )
+  expect_refused(
+    :signal(SignalCommand { address: 1, speed_limit: 320, brightness: each(Percent(0), 64) }),
+    :speed_limit(320),
+    "signal speed_limit 320.000 is outside 0.000 to 315.000",
+  )
+  expect_refused(
+    :signal(SignalCommand { address: 1, speed_limit: -2.499, brightness: -64.25 }),
+    :brightness(-64.25),
+    "signal brightness -64.250 is outside -64.000 to 63.500",
+  )
+}
+
+test "a turnout is refused for its first value that doesn't fit" {
+  lowest = Degrees.units(Int.min_value())
+  expect_refused(
+    :turnout(TurnoutCommand { address: 70_000, trim: 60, travel: 13 }),
+    :address(:turnout, 70_000),
+    "turnout address 70000 is outside 0 to 16383",
+  )
+  expect_refused(
+    :turnout(TurnoutCommand { address: 0, trim: lowest, travel: 13 }),
+    :trim(lowest),
+    "turnout trim -9223372036854775.808 is outside -51.200 to 51.100",
+  )
+  expect_refused(
+    :turnout(TurnoutCommand { address: 0, trim: -51.249, travel: -0.025 }),
+    :travel(-0.025),
+    "turnout travel -0.025 is outside 0.000 to 12.750",
+  )
+}
