@@ -1,8 +1,8 @@
 // The three commands: throttle, signal and turnout.
 //
 // Every frame starts with its kind, in bits 0 to 3, and the address of the decoder that it's for,
-// in bits 4 to 17. It ends with its check, in bits 43 to 47. A view doesn't look at the kind, so
-// ask `kind_of` before you read a frame that came from elsewhere.
+// in bits 4 to 17. It ends with its check, in bits 43 to 47. A view looks at neither the kind
+// nor the check, so use `read` on bytes that came from elsewhere.
 
 pub module
 
@@ -77,6 +77,19 @@ WriteError is Shown {
 
 fn out_of_range<Q: Decimal>(name: Str, value: Q, field: ScaledField<Q>) -> Text {
   "{name} {value} is outside {field.min()} to {field.max()}"
+}
+
+// Why some bytes aren't a command. They're refused with the first of these that applies.
+pub type ReadError = wrong_size | damaged | unknown_kind
+
+ReadError is Shown {
+  fn text(self) -> Text {
+    match self {
+      :wrong_size => "wrong size: a command is {frame_size} bytes"
+      :damaged => "damaged: the frame doesn't match its check"
+      :unknown_kind => "unknown kind: the frame isn't a throttle, a signal or a turnout"
+    }
+  }
 }
 
 // The views of each command's fields.
@@ -239,6 +252,40 @@ inline fn TurnoutCommand.pack(self, edit frame: [u8; frame_size]) fails WriteErr
   turnout.thrown.set(edit frame, @thrown)
   turnout.trim.set(edit frame, @trim) catch _ { fail :trim(@trim) }
   turnout.travel.set(edit frame, @travel) catch _ { fail :travel(@travel) }
+}
+
+// Returns the command that the bytes hold. Spare bits only count toward the check.
+pub fn read(bytes: [u8]) -> Command fails ReadError {
+  claim never allocates
+
+  if bytes.size != frame_size { fail :wrong_size }
+  if not command_check.is_intact(bytes) { fail :damaged }
+  kind = kind_of(bytes) else fail :unknown_kind
+  match kind {
+    :throttle => :throttle(ThrottleCommand {
+      address: throttle.address.get(bytes),
+      speed: throttle.speed.get(bytes),
+      ramp: throttle.ramp.get(bytes),
+      headlight: throttle.headlight.get(bytes),
+      horn: throttle.horn.get(bytes),
+      emergency_stop: throttle.emergency_stop.get(bytes),
+    })
+    :signal => :signal(SignalCommand {
+      address: signal.address.get(bytes),
+      red: signal.red.get(bytes),
+      yellow: signal.yellow.get(bytes),
+      green: signal.green.get(bytes),
+      flashing: signal.flashing.get(bytes),
+      speed_limit: signal.speed_limit.get(bytes),
+      brightness: signal.brightness.get(bytes),
+    })
+    :turnout => :turnout(TurnoutCommand {
+      address: turnout.address.get(bytes),
+      thrown: turnout.thrown.get(bytes),
+      trim: turnout.trim.get(bytes),
+      travel: turnout.travel.get(bytes),
+    })
+  }
 }
 
 // The kind that some bytes have on the wire. It spells the codes out, so that a slip in Kind's

@@ -90,6 +90,7 @@ test "a view neither writes nor tests the check" {
   expect throttle.speed.get(frame) == -37.25 and kind_of(frame) == :throttle
   throttle.check.seal(edit frame)
   expect frame == [0x14, 0x5e, 0x3d, 0xac, 0x19, 0xc8] and throttle.check.is_intact(frame)
+  expect read(frame) == :throttle(ThrottleCommand { ..reversing, speed: -37.25, horn: true })
 }
 
 type Frame = [u8; frame_size]
@@ -188,4 +189,123 @@ test "a turnout is refused for its first value that doesn't fit" {
     :travel(-0.025),
     "turnout travel -0.025 is outside 0.000 to 12.750",
   )
+}
+
+test "a whole command reads back at its nearest steps" {
+  expect read([0x14, 0x5e, 0x3d, 0xac, 0x19, 0x82])
+    == :throttle(ThrottleCommand { ..reversing, speed: -37.25 })
+  expect read([0x20, 0x03, 0x14, 0x98, 0x00, 0x14])
+    == :signal(SignalCommand { ..caution, speed_limit: 45 })
+  expect read([0x3f, 0xff, 0xf0, 0x07, 0xf8, 0x10]) == :turnout(diverging)
+}
+
+test "a spare bit only counts toward the check" {
+  expect read([0x3f, 0xff, 0xf0, 0x07, 0xf8, 0x84]) == :turnout(diverging)
+  expect read([0x3f, 0xff, 0xf0, 0x07, 0xf8, 0x90]) fails :damaged
+}
+
+test "bytes are refused for their size, then for damage, and then for their kind" {
+  for size in [0, 5, 7] { expect read(List.filled(size, u8(0))) fails :wrong_size }
+  expect read([0x14, 0x5e, 0x3d, 0xac, 0x19, 0x82, 0x00]) fails :wrong_size
+  expect read([0x14, 0x5e, 0x1d, 0xac, 0x19, 0x82]) fails :damaged
+  expect read([u8(0x00); frame_size]) fails :damaged
+  expect read([u8(0xff); frame_size]) fails :damaged
+  expect read([0x40, 0, 0, 0, 0, 0x14]) fails :unknown_kind
+}
+
+test "commands and read errors can be printed" {
+  expect "{Command.turnout(diverging)}"
+    == "turnout(TurnoutCommand \{ address: 16383, thrown: true, trim: -51.200, travel: 12.750 })"
+  expect "{ReadError.wrong_size}" == "wrong size: a command is 6 bytes"
+  expect "{ReadError.damaged}" == "damaged: the frame doesn't match its check"
+  expect "{ReadError.unknown_kind}"
+    == "unknown kind: the frame isn't a throttle, a signal or a turnout"
+}
+
+// The plain version leaves the rounding to the standard library, and spells out each field's range.
+fn nearest<Q: Decimal>(value: Q, step: Q, lowest: Q, highest: Q) -> Q? {
+  units = try (try value.units.mul_div(1, step.units, :half_up)).checked_mul(step.units)
+  if lowest.units <= units <= highest.units { Q.units(units) } else { none }
+}
+
+// Returns what should read back, or none if the command should be refused.
+fn plain_read_back(command: Command) -> Command? {
+  match command {
+    :throttle(values) if 0 <= values.address <= 16_383 => :throttle(ThrottleCommand {
+      ..values,
+      speed: try nearest(values.speed, 0.25, -512, 511.75),
+      ramp: try nearest(values.ramp, 0.1, 0, 102.3),
+    })
+    :signal(values) if 0 <= values.address <= 16_383 => :signal(SignalCommand {
+      ..values,
+      speed_limit: try nearest(values.speed_limit, 5, 0, 315),
+      brightness: try nearest(values.brightness, 0.5, -64, 63.5),
+    })
+    :turnout(values) if 0 <= values.address <= 16_383 => :turnout(TurnoutCommand {
+      ..values,
+      trim: try nearest(values.trim, 0.1, -51.2, 51.1),
+      travel: try nearest(values.travel, 0.05, 0, 12.75),
+    })
+    else => none
+  }
+}
+
+test "a command is written whole or not at all" (command: Command, before: Frame) {
+  var frame = copy before
+  if plain_read_back(command) is some(expected) {
+    write(edit frame, command)
+    expect read(frame) == expected and frame == written(expected)
+  } else {
+    expect write(edit frame, command) fails _
+    expect frame == before
+  }
+}
+
+// Many generated commands don't fit, but one that's read from a frame does.
+test "reading a frame and writing it again only clears its spare bits" (noise: Frame) {
+  (code, first_spare) = each((1, 43), (2, 36), (3, 37))
+  var frame = copy noise
+  frame[0] = u8(code << 4) | (frame[0] & 0x0f)
+  command_check.seal(edit frame)
+  command = read(frame)
+  for bit in first_spare..43 { frame[bit / 8] &= ~(u8(0x80) >> (bit % 8)) }
+  command_check.seal(edit frame)
+  expect written(command) == frame
+}
+
+// Whether a command is refused as damaged once these bits are flipped.
+fn is_noticed(command: Command, flips: [Int]) -> Bool {
+  var frame = written(command)
+  for bit in flips { frame[bit / 8] ^= u8(0x80) >> (bit % 8) }
+  _ = read(frame) catch error { return error is :damaged }
+  false
+}
+
+test "any flips within five neighboring bits are noticed" {
+  command = each(Command.throttle(reversing), :signal(caution), :turnout(diverging))
+  for first in 0..=43 {
+    for choice in 1..32 {
+      flips = [0, 1, 2, 3, 4].filter(i => (choice >> i) & 1 == 1).map(i => first + i)
+      expect is_noticed(command, flips)
+    }
+  }
+}
+
+test "the damage that the README says can be missed" {
+  command = Command.throttle(reversing)
+  for first in 0..=42 {
+    expect not is_noticed(command, [first, first + 3, first + 5])
+  }
+
+  var missed_triples = 0
+  for first in 0..48 {
+    for second in first + 1..48 {
+      expect is_noticed(command, [first, second]) == (second - first != 31)
+      for third in second + 1..48 {
+        if not is_noticed(command, [first, second, third]) { missed_triples += 1 }
+      }
+    }
+  }
+
+  expect missed_triples == 569
 }
