@@ -67,6 +67,7 @@ pub unique type Layout { taken: u64, pub readonly has_check: Bool }
 
 pub fn Layout.new() -> Layout {
   claim every bit in 0..48 { not result.is_taken(bit) }
+  claim not result.has_check
 
   Layout { taken: 0, has_check: false }
 }
@@ -80,6 +81,7 @@ pub fn Layout.add_int(edit self, position: Int, width: Int, sign: Sign) -> IntFi
   }
 
   claim if succeeds { @has_gained(old self, position, width) } else { identical(self, old self) }
+  claim @has_check == old @has_check
   claim if fails LayoutError(error) { (old self).explains(error, position, width) }
 
   field = @check_room(position, width, sign)
@@ -105,6 +107,7 @@ pub fn Layout.add_scaled<Q: Decimal>(
   }
 
   claim if succeeds { @has_gained(old self, position, width) } else { identical(self, old self) }
+  claim @has_check == old @has_check
   claim if fails LayoutError(error) {
     match error {
       :step_not_positive => step.units <= 0
@@ -125,6 +128,7 @@ pub fn Layout.add_flag(edit self, position: Int) -> Flag fails LayoutError {
   claim succeeds == (old self).has_room(position, 1)
   claim if succeeds { result.bit.position == position }
   claim if succeeds { @has_gained(old self, position, 1) } else { identical(self, old self) }
+  claim @has_check == old @has_check
   claim if fails LayoutError(error) { (old self).explains(error, position, 1) }
 
   Flag { bit: @add_int(position, 1, :unsigned) }
@@ -138,6 +142,33 @@ pub fn Layout.add_check(
   pattern: Int,
   start: Int,
 ) -> CheckField fails LayoutError {
+  claim succeeds
+    == ((old self).has_room(position, width)
+      and not old @has_check
+      and width <= 16
+      and fits_check(pattern, width)
+      and pattern % 2 != 0
+      and fits_check(start, width))
+  claim if succeeds {
+    result.bits.position == position
+      and result.bits.width == width
+      and result.pattern == pattern
+      and result.start == start
+  }
+
+  claim if succeeds { @has_gained(old self, position, width) } else { identical(self, old self) }
+  claim if succeeds { @has_check }
+  claim if fails LayoutError(error) {
+    match error {
+      :check_too_wide => width > 16
+      :pattern_does_not_fit => 1 <= width <= 16 and not fits_check(pattern, width)
+      :pattern_not_odd => pattern % 2 == 0
+      :start_does_not_fit => 1 <= width <= 16 and not fits_check(start, width)
+      :second_check => old @has_check
+      else => (old self).explains(error, position, width)
+    }
+  }
+
   if width < 1 { fail :no_bits }
   if width > max_check_width { fail :check_too_wide }
   if pattern < 0 or pattern >= 1 << width { fail :pattern_does_not_fit }
@@ -536,6 +567,11 @@ pub spec fn is_usable_step(step: Int, width: Int, sign: Sign) -> Bool {
     :signed => -(1 << (width - 1)) * step >= Int.min_value()
     :unsigned => ((1 << width) - 1) * step <= Int.max_value()
   }
+}
+
+// Whether a check can have this width, and the number fits it, unsigned.
+pub spec fn fits_check(number: Int, width: Int) -> Bool {
+  1 <= width <= 16 and 0 <= number < 1 << width
 }
 
 pub spec fn Layout.is_taken(self, bit: Int) -> Bool { 0 <= bit < 48 and (@taken >> bit) & 1 == 1 }
