@@ -10,7 +10,7 @@ pub module
 
 must not panic
 
-part proofs/bits, proofs/rounding
+part proofs/bits, proofs/check, proofs/rounding
 
 pub const frame_size = 6
 pub const frame_bits = 8 * frame_size
@@ -396,8 +396,13 @@ pub inline fn CheckField.seal(self, edit frame: [u8]) {
   require frame.size == frame_size
 
   claim never allocates
+  claim @is_right_in(frame)
+  claim @bits.others_are_unchanged(old frame, frame)
 
-  @bits.put(edit frame, @crc(frame) >> @bits.position)
+  word = @crc(frame)
+  proof placing_keeps_top(@bits, word)
+  @bits.put(edit frame, word >> @bits.position)
+  proof own_bits_are_ignored(self, old frame, frame, 48)
 }
 
 // Whether the check that's stored is the right one for the frame's other bits.
@@ -405,6 +410,7 @@ pub inline fn CheckField.is_intact(self, frame: [u8]) -> Bool {
   require frame.size == frame_size
 
   claim never allocates
+  claim result == @is_right_in(frame)
 
   @bits.get(frame) == Int(@crc(frame) >> (64 - @bits.width))
 }
@@ -416,13 +422,23 @@ pub inline fn CheckField.is_intact(self, frame: [u8]) -> Bool {
 inline fn CheckField.crc(self, frame: [u8]) -> u64 {
   require frame.size == frame_size
 
-  pattern = @bits.at_top(@pattern)
+  claim result >> (64 - @bits.width) == @number_before(frame, 48)
+
+  proof own_bits_are_skipped(self, frame, @bits.position + @bits.width)
   var word = @bits.at_top(@start) ^ @bits.cut_from(u64.wrap(load(frame)))
-  for _ in 0..frame_bits - @bits.width {
-    word = (word <<% 1) ^ (if word >> 63 == 1 { pattern } else { 0 })
+  for n in 0..frame_bits - @bits.width {
+    invariant word == @word_after(frame, n)
+
+    proof shift_takes_next_bit(self, frame, n)
+    word = @shift(word)
   }
 
+  proof last_word_holds_check(self, frame)
   word
+}
+
+inline fn CheckField.shift(self, word: u64) -> u64 {
+  (word <<% 1) ^ (if word >> 63 == 1 { @bits.at_top(@pattern) } else { 0 })
 }
 
 // Moves a number of the field's width to a word's top bits.
@@ -567,6 +583,31 @@ pub spec fn is_usable_step(step: Int, width: Int, sign: Sign) -> Bool {
     :signed => -(1 << (width - 1)) * step >= Int.min_value()
     :unsigned => ((1 << width) - 1) * step <= Int.max_value()
   }
+}
+
+// Whether the frame stores the check that its other bits call for.
+pub spec fn CheckField.is_right_in(self, frame: [u8]) -> Bool {
+  @bits.value_in(frame) == Int(@number_before(frame, 48))
+}
+
+// The CRC's number, once it has taken every bit before `end` that's outside the check field.
+pub spec fn CheckField.number_before(self, frame: [u8], end: Int) -> u64 {
+  require frame.size == 6, 0 <= end <= 48
+  decreases end
+
+  claim result >> @bits.width == 0
+
+  if end == 0 { return u64(@start) }
+  bit = end - 1
+  number = @number_before(frame, bit)
+  if @bits.position <= bit < @bits.position + @bits.width { return number }
+  @next_number(number, bit_at(frame, bit) == 1)
+}
+
+pub spec fn CheckField.next_number(self, number: u64, is_set: Bool) -> u64 {
+  differs = is_set != (number >> (@bits.width - 1) == 1)
+  shifted = (number <<% 1) & ((u64(1) << @bits.width) - 1)
+  if differs { shifted ^ u64(@pattern) } else { shifted }
 }
 
 // Whether a check can have this width, and the number fits it, unsigned.
