@@ -257,6 +257,15 @@ inline fn TurnoutCommand.pack(self, edit frame: [u8; frame_size]) fails WriteErr
 // Returns the command that the bytes hold. Spare bits only count toward the check.
 pub fn read(bytes: [u8]) -> Command fails ReadError {
   claim never allocates
+  claim succeeds
+    == (bytes.size == 6 and throttle.check.is_right_in(bytes) and kind_in(bytes) is not none)
+  claim if fails ReadError(error) {
+    match error {
+      :wrong_size => bytes.size != 6
+      :damaged => bytes.size == 6 and not throttle.check.is_right_in(bytes)
+      :unknown_kind => bytes.size == 6 and throttle.check.is_right_in(bytes)
+    }
+  }
 
   if bytes.size != frame_size { fail :wrong_size }
   if not command_check.is_intact(bytes) { fail :damaged }

@@ -5,7 +5,9 @@
 must not panic
 
 import ./commands { Kind }
-import ./railbits { Flag, IntField, Layout, ScaledField, Sign, frame_size }
+import ./railbits {
+  CheckField, Flag, IntField, Layout, ScaledField, Sign, agree_in, bit_at, frame_size,
+}
 
 pub data Request { position: Int, width: Int, sign: Sign }
 
@@ -38,8 +40,18 @@ pub fn adding_never_panics<Q: Decimal>(edit layout: Layout, request: Request, st
   _ = layout.add_flag(request.position) catch _ {}
 }
 
+// So may any check.
+pub fn adding_a_check_never_panics(
+  edit layout: Layout,
+  request: Request,
+  pattern: Int,
+  start: Int,
+) {
+  _ = layout.add_check(request.position, request.width, pattern, start) catch _ {}
+}
+
 // The rules below are about what a caller sees from the real calls, and use none of the definitions
-// that the views' own claims do.
+// that the views' own claims do, except to say which bits were flipped.
 
 // A whole number is accepted exactly when it's from `min()` to `max()`, and then it reads back.
 pub fn int_reads_back(field: IntField, edit frame: [u8], value: Int) -> Bool {
@@ -128,6 +140,51 @@ pub fn ends_read_back<Q: Decimal>(
   end = if is_lowest { field.min() } else { field.max() }
   field.set(edit frame, end) catch _ { return false }
   field.get(frame) == end
+}
+
+// In any layout, a sealed frame is intact.
+pub fn sealed_frame_is_intact(check: CheckField, edit frame: [u8]) -> Bool {
+  require frame.size == frame_size
+
+  claim result
+
+  check.seal(edit frame)
+  check.is_intact(frame)
+}
+
+// With any one bit flipped, it isn't.
+pub proof fn one_flip_is_noticed(check: CheckField, sent: [u8], received: [u8], flipped: Int) {
+  require sent.size == 6, received.size == 6, check.is_intact(sent), 0 <= flipped < 48
+  require every bit in 0..48 {
+    (bit_at(sent, bit) != bit_at(received, bit)) == (bit == flipped)
+  }
+
+  claim not check.is_intact(received)
+
+  if check.is_intact(received) { railbits.one_bit_is_fixed(check, sent, received, flipped) }
+}
+
+// A command with any flips within five neighboring bits is refused as damaged.
+pub fn burst_is_refused(sent: [u8], received: [u8], first: Int) -> Bool {
+  require sent.size == 6, received.size == 6, 0 <= first <= 43
+  proved require agree_in(sent, received, 0, first), agree_in(sent, received, first + 5, 48)
+  proved require not agree_in(sent, received, first, first + 5)
+
+  claim result
+
+  _ = commands.read(sent) catch _ { return true }
+  proof {
+    if commands.throttle.check.is_right_in(received) {
+      railbits.short_run_is_fixed(commands.throttle.check, sent, received, first)
+    }
+  }
+
+  _ = commands.read(received) catch error { return error is :damaged }
+  false
+}
+
+pub fn read_never_panics(bytes: [u8]) {
+  _ = commands.read(bytes) catch _ {}
 }
 
 // Generic code is only proved for the types that it's given. A Decimal has from 0 to 18 places and

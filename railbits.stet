@@ -10,7 +10,7 @@ pub module
 
 must not panic
 
-part proofs/bits, proofs/check, proofs/rounding
+part proofs/bits, proofs/check, proofs/damage, proofs/rounding
 
 pub const frame_size = 6
 pub const frame_bits = 8 * frame_size
