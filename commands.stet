@@ -8,7 +8,7 @@ pub module
 
 must not panic
 
-import ./railbits { CheckField, Flag, IntField, Layout, ScaledField, bit_at, frame_size }
+import ./railbits { CheckField, Flag, IntField, Layout, ScaledField, bit_at, frame_size, rounded }
 
 // Each quantity has its own type, so a speed can't be written to an angle. They have more places
 // than the fields' steps need, so that a value that was worked out is rounded by its field.
@@ -211,6 +211,10 @@ pub fn write(edit frame: [u8], command: Command) fails WriteError {
   require frame.size == frame_size
 
   claim never allocates
+  claim succeeds == (command.first_misfit() is none)
+  claim if fails WriteError(error) { command.first_misfit() == error and frame == old frame }
+  claim if succeeds { command.is_packed_in(frame) }
+  claim if succeeds { throttle.check.is_right_in(frame) }
 
   // The frame isn't touched until every value has been accepted.
   var draft = [u8(0); frame_size]
@@ -226,6 +230,10 @@ pub fn write(edit frame: [u8], command: Command) fails WriteError {
 
 // Each `pack` sets its fields in bit order, so that the first that doesn't fit is the one refused.
 inline fn ThrottleCommand.pack(self, edit frame: [u8; frame_size]) fails WriteError {
+  claim succeeds == (@first_misfit() is none)
+  claim if fails WriteError(error) { @first_misfit() == error }
+  claim if succeeds { @is_packed_in(frame) }
+
   begin(edit frame, :throttle)
   throttle.address.set(edit frame, @address) catch _ { fail :address(:throttle, @address) }
   throttle.speed.set(edit frame, @speed) catch _ { fail :speed(@speed) }
@@ -236,6 +244,10 @@ inline fn ThrottleCommand.pack(self, edit frame: [u8; frame_size]) fails WriteEr
 }
 
 inline fn SignalCommand.pack(self, edit frame: [u8; frame_size]) fails WriteError {
+  claim succeeds == (@first_misfit() is none)
+  claim if fails WriteError(error) { @first_misfit() == error }
+  claim if succeeds { @is_packed_in(frame) }
+
   begin(edit frame, :signal)
   signal.address.set(edit frame, @address) catch _ { fail :address(:signal, @address) }
   signal.red.set(edit frame, @red)
@@ -247,6 +259,10 @@ inline fn SignalCommand.pack(self, edit frame: [u8; frame_size]) fails WriteErro
 }
 
 inline fn TurnoutCommand.pack(self, edit frame: [u8; frame_size]) fails WriteError {
+  claim succeeds == (@first_misfit() is none)
+  claim if fails WriteError(error) { @first_misfit() == error }
+  claim if succeeds { @is_packed_in(frame) }
+
   begin(edit frame, :turnout)
   turnout.address.set(edit frame, @address) catch _ { fail :address(:turnout, @address) }
   turnout.thrown.set(edit frame, @thrown)
@@ -307,4 +323,75 @@ pub spec fn kind_in(bytes: [u8]) -> Kind? {
     (0, 0, 1, 1) => :turnout
     else => none
   }
+}
+
+// The first value, in bit order, that doesn't round to one that its field holds. This and
+// `is_packed_in` spell out each range and step, so that a slip in one can't change the claims too.
+pub spec fn Command.first_misfit(self) -> WriteError? {
+  match self {
+    :throttle(values) => values.first_misfit()
+    :signal(values) => values.first_misfit()
+    :turnout(values) => values.first_misfit()
+  }
+}
+
+pub spec fn ThrottleCommand.first_misfit(self) -> WriteError? {
+  if not (0 <= @address <= 16_383) { return :address(:throttle, @address) }
+  if not (-512.125 < @speed < 511.875) { return :speed(@speed) }
+  if not (-0.05 < @ramp < 102.35) { return :ramp(@ramp) }
+  none
+}
+
+pub spec fn SignalCommand.first_misfit(self) -> WriteError? {
+  if not (0 <= @address <= 16_383) { return :address(:signal, @address) }
+  if not (-2.5 < @speed_limit < 317.5) { return :speed_limit(@speed_limit) }
+  if not (-64.25 < @brightness < 63.75) { return :brightness(@brightness) }
+  none
+}
+
+pub spec fn TurnoutCommand.first_misfit(self) -> WriteError? {
+  if not (0 <= @address <= 16_383) { return :address(:turnout, @address) }
+  if not (-51.25 < @trim < 51.15) { return :trim(@trim) }
+  if not (-0.025 < @travel < 12.775) { return :travel(@travel) }
+  none
+}
+
+// Whether the frame has the command's kind, each value at its nearest step, and spare bits of zero.
+pub spec fn Command.is_packed_in(self, frame: [u8]) -> Bool {
+  match self {
+    :throttle(values) => values.is_packed_in(frame)
+    :signal(values) => values.is_packed_in(frame)
+    :turnout(values) => values.is_packed_in(frame)
+  }
+}
+
+pub spec fn ThrottleCommand.is_packed_in(self, frame: [u8]) -> Bool {
+  kind_in(frame) == :throttle
+    and throttle.address.value_in(frame) == @address
+    and throttle.speed.steps.value_in(frame) == rounded(@speed.units, 250)
+    and throttle.ramp.steps.value_in(frame) == rounded(@ramp.units, 100)
+    and bit_at(frame, 40) == Int(@headlight)
+    and bit_at(frame, 41) == Int(@horn)
+    and bit_at(frame, 42) == Int(@emergency_stop)
+}
+
+pub spec fn SignalCommand.is_packed_in(self, frame: [u8]) -> Bool {
+  kind_in(frame) == :signal
+    and signal.address.value_in(frame) == @address
+    and bit_at(frame, 18) == Int(@red)
+    and bit_at(frame, 19) == Int(@yellow)
+    and bit_at(frame, 20) == Int(@green)
+    and bit_at(frame, 21) == Int(@flashing)
+    and signal.speed_limit.steps.value_in(frame) == rounded(@speed_limit.units, 5000)
+    and signal.brightness.steps.value_in(frame) == rounded(@brightness.units, 500)
+    and every bit in 36..43 { bit_at(frame, bit) == 0 }
+}
+
+pub spec fn TurnoutCommand.is_packed_in(self, frame: [u8]) -> Bool {
+  kind_in(frame) == :turnout
+    and turnout.address.value_in(frame) == @address
+    and bit_at(frame, 18) == Int(@thrown)
+    and turnout.trim.steps.value_in(frame) == rounded(@trim.units, 100)
+    and turnout.travel.steps.value_in(frame) == rounded(@travel.units, 50)
+    and every bit in 37..43 { bit_at(frame, bit) == 0 }
 }

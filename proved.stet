@@ -4,7 +4,7 @@
 // that asks for more than a six-byte frame can't be proved where it's called below.
 must not panic
 
-import ./commands { Kind }
+import ./commands { Command, Kind }
 import ./railbits {
   CheckField, Flag, IntField, Layout, ScaledField, Sign, agree_in, bit_at, frame_size,
 }
@@ -50,8 +50,8 @@ pub fn adding_a_check_never_panics(
   _ = layout.add_check(request.position, request.width, pattern, start) catch _ {}
 }
 
-// The rules below are about what a caller sees from the real calls, and use none of the definitions
-// that the views' own claims do, except to say which bits were flipped.
+// The rules below are about what a caller sees from the real calls. They use none of the
+// definitions that the views' own claims do, except for flipped bits and a command's rounding.
 
 // A whole number is accepted exactly when it's from `min()` to `max()`, and then it reads back.
 pub fn int_reads_back(field: IntField, edit frame: [u8], value: Int) -> Bool {
@@ -183,6 +183,38 @@ pub fn burst_is_refused(sent: [u8], received: [u8], first: Int) -> Bool {
   false
 }
 
+// A command reads back with each value at its nearest step, or it's refused and changes nothing.
+pub fn command_reads_back(edit frame: [u8], sent: Command) -> ProofOnly<Bool> {
+  require frame.size == frame_size
+
+  claim result
+
+  commands.write(edit frame, sent) catch _ { return proof_only(frame == old frame) }
+  received = commands.read(frame) catch _ { return proof_only(false) }
+  proof_only(rounds_to(sent, received))
+}
+
+spec fn rounds_to(sent: Command, received: Command) -> Bool {
+  match (sent, received) {
+    (:throttle(a), :throttle(b)) => a.address == b.address
+      and b.speed.units == nearest(a.speed.units, 250)
+      and b.ramp.units == nearest(a.ramp.units, 100)
+      and (a.headlight, a.horn, a.emergency_stop) == (b.headlight, b.horn, b.emergency_stop)
+    (:signal(a), :signal(b)) => a.address == b.address
+      and (a.red, a.yellow, a.green, a.flashing) == (b.red, b.yellow, b.green, b.flashing)
+      and b.speed_limit.units == nearest(a.speed_limit.units, 5000)
+      and b.brightness.units == nearest(a.brightness.units, 500)
+    (:turnout(a), :turnout(b)) => a.address == b.address
+      and a.thrown == b.thrown
+      and b.trim.units == nearest(a.trim.units, 100)
+      and b.travel.units == nearest(a.travel.units, 50)
+    else => false
+  }
+}
+
+spec fn nearest(units: Int, step: Int) -> Int { railbits.rounded(units, step) * step }
+
+// Like `kind_of`, `read` takes bytes of any size and contents.
 pub fn read_never_panics(bytes: [u8]) {
   _ = commands.read(bytes) catch _ {}
 }
