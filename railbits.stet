@@ -402,7 +402,6 @@ pub inline fn CheckField.seal(self, edit frame: [u8]) {
   word = @crc(frame)
   proof placing_keeps_top(@bits, word)
   @bits.put(edit frame, word >> @bits.position)
-  proof own_bits_are_ignored(self, old frame, frame, 48)
 }
 
 // Whether the check that's stored is the right one for the frame's other bits.

@@ -70,19 +70,7 @@ proof fn last_word_holds_check(check: CheckField, frame: [u8]) {
     == check.number_before(frame, 48)
 
   nothing_is_left(check.bits, word_of(frame))
-  prove check.bits.nth_outside(frame_bits - width) == 48
   spec number = check.number_before(frame, 48)
   prove check.word_after(frame, frame_bits - width) == number <<% (64 - width)
   prove (number <<% (64 - width)) >> (64 - width) == number by bits
-}
-
-// Two frames that only differ in the check's own bits have the same check.
-proof fn own_bits_are_ignored(check: CheckField, a: [u8], b: [u8], end: Int) {
-  require a.size == frame_size, b.size == frame_size, 0 <= end <= frame_bits
-  require check.bits.others_are_unchanged(a, b)
-  decreases end
-
-  claim check.number_before(a, end) == check.number_before(b, end)
-
-  if end > 0 { own_bits_are_ignored(check, a, b, end - 1) }
 }

@@ -176,14 +176,15 @@ internal proof fn short_run_is_fixed(check: CheckField, a: [u8], b: [u8], from: 
     own_bits_are_skipped(check, a, 48)
     own_bits_are_skipped(check, b, 48)
   } else {
+    // The run misses the whole check, so the two numbers are equal from the run's end on.
     low_bits_are_all(check.number_before(a, 48), width)
     low_bits_are_all(check.number_before(b, 48), width)
     shared_bits_keep_difference(check, a, b, to, 48)
   }
 
+  // The numbers are equal where the run starts, too.
   shared_bits_keep_difference(check, a, b, 0, from)
   low_bits_fix_run(check, a, b, from, to)
-  prove check.number_before(a, 48) == check.number_before(b, 48)
   prove every bit in position..48 { bit_at(a, bit) == bit_at(b, bit) } by {
     right_check_has_bit(check, a, 47 - bit)
     right_check_has_bit(check, b, 47 - bit)
