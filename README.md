@@ -38,32 +38,54 @@ fn main() {
 | `add_scaled(position, width, sign, step)` | `ScaledField<Q>` | Multiples of `step`, in its Decimal type Q, from `min()` to `max()` |
 | `add_flag(position)` | `Flag` | Bools |
 
-Every view has `get(frame)` and `set(edit frame, value)`. A bad field fails with a `LayoutError`, and a bad value with `DoesNotFit`. A frame that isn't exactly six bytes is the caller's bug, and panics.
+Each of these views has `get(frame)` and `set(edit frame, value)`. A bad field fails with a `LayoutError`, and a bad value with `DoesNotFit`. A frame that isn't exactly six bytes is the caller's bug, and panics.
 
 - **Bit order.** Bit 0 is the top bit of the first byte, and bit 47 the bottom bit of the last. A field's most significant bit comes first, and a signed field is in two's complement.
 - **Rounding.** A value goes to the nearest step, and a tie goes away from zero, so forward and reverse round alike. It's refused if the field doesn't hold that step.
 - **Layouts.** A layout can't be copied, so pass it to a helper as `edit layout`. If several kinds of frame start with the same fields, write a helper that adds those, as commands.stet does. Views can be copied freely.
 
+## Check fields
+A layout may have one check field, anywhere. `add_check(position, width, pattern, start)` takes a width from 1 to 16, and an odd pattern and a start that both fit that width, unsigned. It returns a `CheckField`:
+
+- `seal(edit frame)` stores the check. Setting another field never updates it, so seal last.
+- `is_intact(frame)` says whether the stored check is right.
+- `bits.position`, `bits.width`, `pattern` and `start` are its description.
+
+The check is a CRC. Begin with a number equal to the start, and take every bit outside the check field, used or spare, in order from bit 0. For each, note whether it differs from the number's top bit, shift the number left by one within its width, and if they differed, exclusive-or it with the pattern. So `add_check(40, 8, 1, 0)` is the exclusive-or of the other five bytes, as in a DCC packet.
+
 ## The three commands
 ```stet
-import rail/railbits/commands { throttle }
+import rail/railbits/commands { ThrottleCommand, throttle }
 
 fn main() {
   var frame = [u8(0); 6]
-  commands.begin(edit frame, :throttle)  // This clears the frame, and sets its kind.
-  throttle.address.set(edit frame, 4472)
-  throttle.speed.set(edit frame, -37.3)
-  if commands.kind_of(frame) is some(:throttle) {
-    Console.print("{throttle.speed.get(frame)} km/h")  // -37.250 km/h
+  wanted = ThrottleCommand { address: 4472, speed: -37.3, ramp: 2.5, headlight: true }
+  commands.write(edit frame, :throttle(wanted))
+
+  // A view changes one field in place, and then the frame has to be sealed again.
+  throttle.horn.set(edit frame, true)
+  throttle.check.seal(edit frame)
+
+  if commands.read(frame) is :throttle(received) {
+    Console.print("{received.speed} km/h")  // -37.250 km/h
+  }
+
+  commands.write(edit frame, :throttle(ThrottleCommand { ..wanted, speed: 600 })) catch refusal {
+    Console.print("{refusal}")  // throttle speed 600.000 is outside -512.000 to 511.750
   }
 }
 ```
-A view doesn't look at a frame's kind, so ask `kind_of` first about bytes that came from elsewhere. It checks their size too.
+A `Command` is `:throttle(ThrottleCommand)`, `:signal(SignalCommand)` or `:turnout(TurnoutCommand)`. It's a plain value that you can compare and print. Flags that you leave out are off.
+
+- `write(edit frame, command)` replaces all six bytes, with each value rounded, the spare bits zero and the check sealed. If a value doesn't fit, it changes nothing and fails with a `WriteError` for the first such field in bit order, such as `:speed(value)` or `:address(kind, value)`.
+- `read(bytes)` takes any bytes. It fails with the first `ReadError` that applies: `:wrong_size`, `:damaged` or `:unknown_kind`. Spare bits only count toward the check.
+- To work a field at a time, use the views in `throttle`, `signal` and `turnout`. `begin(edit frame, kind)` clears a frame and sets its kind, and `kind_of(bytes)` finds the kind of any six bytes that have one. A view doesn't look at the kind, and only the `check` view writes or tests the check.
 
 | Command | Field | Bits | Values | Step |
 |-|-|-|-|-|
 | all | the kind | 0–3 | 1 throttle, 2 signal, 3 turnout | |
 | | `address` | 4–17 | 0 to 16,383 | 1 |
+| | `check` | 43–47 | pattern 5, start 31 | |
 | `throttle` | `speed` | 18–29 | -512 to 511.75 km/h | 0.25 |
 | | `ramp` | 30–39 | 0 to 102.3 s | 0.1 |
 | | `headlight`, `horn`, `emergency_stop` | 40, 41, 42 | flags | |
@@ -74,27 +96,41 @@ A view doesn't look at a frame's kind, so ask `kind_of` first about bytes that c
 | | `trim` | 19–28 | -51.2 to 51.1 degrees | 0.1 |
 | | `travel` | 29–36 | 0 to 12.75 s | 0.05 |
 
+### What five check bits can miss
+`read` always notices one flipped bit, and any flips within five neighboring bits. Other damage can turn one good command into another:
+- **Two flips** are missed exactly when they're 31 bits apart, which is 17 of the 1,128 pairs.
+- **Flips across six neighboring bits** are missed when they're just the first, the fourth and the sixth.
+- **Heavier damage** is missed about once in 32 times, as 569 of the 17,296 ways to flip three bits are. One in 32 frames of pure noise is intact, though six bytes of 00 or of ff aren't.
+
+A check can't tell that a whole frame was lost, repeated or forged. And sealing hides any damage that's already there, so ask `is_intact` before you change a frame that you received.
+
 ## Speed
 A set or a get takes a few nanoseconds. The compiler works out a field's masks and rounding when it builds a constant view, and before the loop for a view that's made at run time. So in a hot loop, name each view, as in `drive.speed`. A loop over a list of views works them out at every call, and takes two to four times as long.
 
 A scaled field rounds by multiplying if its step is at most 2^18 of its Decimal's smallest units, and its whole range at most 2^30. A larger one divides, which is slower and gives the same answers.
 
+Sealing and checking go a bit at a time, so writing a whole command and reading it back takes about 150 ns.
+
 ## The demo and the benchmarks
     stet build demo/main.stet -o tmp/demo && tmp/demo
     stet build bench/main.stet -o tmp/bench && tmp/bench
     stet build bench/traffic.stet -o tmp/traffic && tmp/traffic
+    stet build bench/whole.stet -o tmp/whole && tmp/whole
 
-The demo builds all three commands in one buffer. bench/main.stet does 100 million reads and writes of a scaled field in under half a second. bench/traffic.stet writes, reads and changes a mix of commands, and then writes and reads a layout that's made at run time. Its 500 rounds of 100,000 frames take 2 to 4 s on one core of a shared server.
+The demo builds all three commands in one buffer. bench/main.stet does 100 million reads and writes of a scaled field in under half a second. bench/traffic.stet writes, reads and changes a mix of commands, and then writes and reads a layout that's made at run time. Its 500 rounds of 100,000 frames take 2 to 4 s on one core of a shared server. bench/whole.stet writes ten million whole commands and reads them back in under 2 s.
 
 ## What's proved, and what's tested
-Proved, for every position, width, sign and step, and every six-byte frame:
+Proved, for every position, width, sign, step, pattern and start, and every six-byte frame:
 - A whole number or a flag reads back as it was written. A quantity reads back as its nearest step, with ties going away from zero, whether its field multiplies or divides. The bits are in the order that's given above.
 - Setting a field leaves every other bit alone, so it never changes a field that it doesn't overlap.
 - A value is refused exactly when it doesn't fit, once it's rounded, and then the frame is unchanged. The `DoesNotFit` names that field.
 - `min()` and `max()` are the lowest and highest values that a field holds. Each reads back exactly, and nothing between them is refused.
-- A layout accepts a field exactly when it has at least one bit, lies inside the frame, overlaps no earlier field, and has a usable step if it's scaled. A field that's refused leaves the layout as it was, and its `LayoutError` names a fault that it really has.
+- A layout accepts a field exactly when it has at least one bit, lies inside the frame, overlaps no earlier field, and has a usable step if it's scaled. A check also has to be the layout's first, with a width, a pattern and a start as above. A field that's refused leaves the layout as it was, and its `LayoutError` names a fault that it really has.
 - `begin` leaves the kind's code in bits 0 to 3, and zero in every other bit. `kind_of` finds a kind exactly when it's given six bytes that start with that kind's code.
-- A view's `get` and `set`, `begin` and `kind_of` never allocate, and never panic on a six-byte frame. Adding a field never panics, and nor does `kind_of` on bytes of any size.
+- `seal` stores the CRC that's described above, and changes no other bit. `is_intact` is true exactly when that CRC is what's stored. So a sealed frame is intact, and with any one bit flipped it isn't.
+- `write` accepts a command exactly when all its values fit. The frame then has spare bits of zero, and `read` returns that command with each value at its nearest step. Otherwise the frame is unchanged, and the `WriteError` holds the first value that doesn't fit.
+- `read` accepts exactly the six-byte frames that are intact and have a known kind, and refuses other bytes with the first reason that applies. A frame that it accepts is refused as damaged after any flips within five neighboring bits.
+- A view's `get`, `set`, `seal` and `is_intact`, and `begin`, `kind_of`, `write` and `read`, never allocate, and never panic on a six-byte frame. Adding a field never panics, and nor do `kind_of` and `read` on bytes of any size.
 
 Where the proofs stop:
 - Scaled fields are proved for one Decimal type of each number of places, from 0 to 18. Your own type differs from one of those only by its name.
@@ -104,9 +140,11 @@ Where the proofs stop:
 
 Only tested:
 - Where each of the commands' fields lies, and its sign and step, against frames and ranges that were worked out by hand.
-- The errors' messages, and which `LayoutError` a field gets if it has several faults.
+- That the commands' check has pattern 5 and start 31, that all three `check` views are the same, and which damage it misses.
+- That spare bits which are set don't change the command that's read.
+- How a command prints, the errors' messages, and which `LayoutError` a field gets if it has several faults.
 - That the optimized program agrees with the proofs. test/ties.sh tries every width and step that rounds by multiplying, at the ties at each end of the field and around zero.
-- The speed. test/volume.sh allows 20 s for 200 million reads and writes.
+- The speed. test/volume.sh allows 20 s for 200 million reads and writes, and test/whole.sh as long for ten million whole commands.
 
 Checked at run time: that a frame is six bytes, wherever your program doesn't prove it.
 
