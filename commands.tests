@@ -294,7 +294,10 @@ test "any flips within five neighboring bits are noticed" {
 test "the damage that the README says can be missed" {
   command = Command.throttle(reversing)
   for first in 0..=42 {
-    expect not is_noticed(command, [first, first + 3, first + 5])
+    for choice in 1..64 {
+      flips = [0, 1, 2, 3, 4, 5].filter(i => (choice >> i) & 1 == 1).map(i => first + i)
+      expect is_noticed(command, flips) == (flips != [first, first + 3, first + 5])
+    }
   }
 
   var missed_triples = 0
