@@ -1,18 +1,19 @@
 # Notes
 
 ## Open questions
-None.
+- **Is it right that `readdress` refuses a damaged command?** The ticket for it lists three refusals, and damage isn't one. But it also has the frame sealed afterwards, which would turn a damaged command into a good one that says something else, against rule 6. So it refuses a frame that isn't intact as damaged, where `read` does: after the size, and before the kind, since the flipped bit may be one of the kind's. That includes a frame that was never sealed, which can't be told from a damaged one. Intact frames, and bytes of the wrong size, get just the ticket's answers.
 
 ## Rules that must always hold
 1. A value reads back as I wrote it, rounded to the field's nearest step, even the most negative one that the field holds.
 2. Setting a field leaves every other bit alone, even those of the check.
 3. A value that doesn't fit is refused, and my frame is unchanged. Every value that fits is accepted.
 4. A layout whose fields overlap, or run off the frame, is refused, and so is a second check field. A refusal leaves the layout as it was. A layout is never copied, so no field that I add to it goes unchecked.
-5. Getting, setting, sealing, checking, writing and reading work on my own bytes, and allocate nothing, even when they refuse.
+5. Getting, setting, sealing, checking, writing, reading and changing an address work on my own bytes, and allocate nothing, even when they refuse.
 6. Damage is never taken for a command: a sealed command with one bit flipped, or any flips within five neighboring bits, is refused as damaged. In any layout, a sealed frame is intact, and with one bit flipped it isn't.
 7. A command is written whole or not at all: it reads back with each value at its nearest step, or it's refused and my bytes are unchanged. Every command whose values fit is accepted.
 8. Sealing changes only the check's bits.
-9. Reading a command never panics, whatever the size and contents of the bytes.
+9. Reading a command, or changing its address, never panics, whatever the size and contents of the bytes.
+10. Changing an address changes no bit but the address's and the check's, and a command that's accepted reads back with the new address. A refusal leaves my bytes unchanged.
 
 ## Other rules that a user would notice
 - A value that's just past a field's end fits if it rounds back inside. So a field that ends at 511.75, in steps of 0.25, takes 511.8 and refuses 511.875.
