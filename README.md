@@ -79,6 +79,7 @@ A `Command` is `:throttle(ThrottleCommand)`, `:signal(SignalCommand)` or `:turno
 
 - `write(edit frame, command)` replaces all six bytes, with each value rounded, the spare bits zero and the check sealed. If a value doesn't fit, it changes nothing and fails with a `WriteError` for the first such field in bit order, such as `:speed(value)` or `:address(kind, value)`.
 - `read(bytes)` takes any bytes. It fails with the first `ReadError` that applies: `:wrong_size`, `:damaged` or `:unknown_kind`. Spare bits only count toward the check.
+- `readdress(edit bytes, address)` takes any bytes, gives the command that they hold a new address in place, and seals it again. Its kind, other fields and spare bits stay. It fails with the `ReadError` that `read` would, and then with the `WriteError` `:address(kind, value)`, and a refusal changes nothing. So it refuses a damaged or unsealed frame, and doesn't pass it on as a good one. To tell the refusals apart, `match` on `ReadError(reason)` and `WriteError(reason)`.
 - To work a field at a time, use the views in `throttle`, `signal` and `turnout`. `begin(edit frame, kind)` clears a frame and sets its kind, and `kind_of(bytes)` finds the kind of any six bytes that have one. A view doesn't look at the kind, and only the `check` view writes or tests the check.
 
 | Command | Field | Bits | Values | Step |
@@ -102,7 +103,7 @@ A `Command` is `:throttle(ThrottleCommand)`, `:signal(SignalCommand)` or `:turno
 - **Flips across six neighboring bits** are missed when they're just the first, the fourth and the sixth.
 - **Heavier damage** is missed about once in 32 times, as 569 of the 17,296 ways to flip three bits are. One in 32 frames of pure noise is intact, though six bytes of 00 or of ff aren't.
 
-A check can't tell that a whole frame was lost, repeated or forged. And sealing hides any damage that's already there, so ask `is_intact` before you change a frame that you received.
+A check can't tell that a whole frame was lost, repeated or forged. And sealing hides any damage that's already there, so ask `is_intact` before you change a frame that you received through a view. `readdress` asks for you.
 
 ## Speed
 A set or a get takes a few nanoseconds. The compiler works out a field's masks and rounding when it builds a constant view, and before the loop for a view that's made at run time. So in a hot loop, name each view, as in `drive.speed`. A loop over a list of views works them out at every call, and takes two to four times as long.

@@ -62,7 +62,7 @@ WriteError is Shown {
   fn text(self) -> Text {
     match self {
       :address(kind, value) => {
-        field = throttle.address  // It's the same for every kind.
+        field = command_address
         "{kind.name} address {value} is outside {field.min()} to {field.max()}"
       }
       :speed(value) => out_of_range("throttle speed", value, throttle.speed)
@@ -127,7 +127,8 @@ pub const throttle: Throttle = describe_throttle()
 pub const signal: Signal = describe_signal()
 pub const turnout: Turnout = describe_turnout()
 
-// Every kind has the same check, so it can be used without knowing a frame's kind.
+// Every kind has the same address and check, so they can be used without knowing a frame's kind.
+const command_address: IntField = throttle.address
 const command_check: CheckField = throttle.check
 
 const kind_width = 4
@@ -283,10 +284,7 @@ pub fn read(bytes: [u8]) -> Command fails ReadError {
     }
   }
 
-  if bytes.size != frame_size { fail :wrong_size }
-  if not command_check.is_intact(bytes) { fail :damaged }
-  kind = kind_of(bytes) else fail :unknown_kind
-  match kind {
+  match checked_kind(bytes) {
     :throttle => :throttle(ThrottleCommand {
       address: throttle.address.get(bytes),
       speed: throttle.speed.get(bytes),
@@ -311,6 +309,25 @@ pub fn read(bytes: [u8]) -> Command fails ReadError {
       travel: turnout.travel.get(bytes),
     })
   }
+}
+
+// Gives the command that the bytes hold a new address, and seals it again. It refuses what `read`
+// does, and then an address that `write` would, and a refusal changes nothing.
+pub fn readdress(edit bytes: [u8], address: Int) fails ReadError | WriteError {
+  claim never allocates
+
+  // Damage has to be refused here, since the new seal would hide it from whoever reads the frame.
+  kind = checked_kind(bytes)
+  command_address.set(edit bytes, address) catch _ { fail WriteError.address(kind, address) }
+  command_check.seal(edit bytes)
+}
+
+// Returns the kind of the command that the bytes hold, or fails with the first reason they hold
+// none.
+inline fn checked_kind(bytes: [u8]) -> Kind fails ReadError {
+  if bytes.size != frame_size { fail :wrong_size }
+  if not command_check.is_intact(bytes) { fail :damaged }
+  kind_of(bytes) else fail :unknown_kind
 }
 
 // The kind that some bytes have on the wire. It spells the codes out, so that a slip in Kind's

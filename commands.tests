@@ -312,3 +312,117 @@ test "the damage that the README says can be missed" {
 
   expect missed_triples == 569
 }
+
+fn readdressed(frame: Frame, address: Int) -> Frame {
+  var changed = copy frame
+  readdress(edit changed, address)
+  changed
+}
+
+test "a command takes a new address, its old one again, or the one that it has" {
+  var frame = [u8(0x14), 0x5e, 0x3d, 0xac, 0x19, 0x82]
+  readdress(edit frame, 3)
+  expect frame == [0x10, 0x00, 0xfd, 0xac, 0x19, 0x9b]
+  expect read(frame) == :throttle(ThrottleCommand { ..reversing, address: 3, speed: -37.25 })
+  for _ in 0..2 {
+    readdress(edit frame, 4472)
+    expect frame == [0x14, 0x5e, 0x3d, 0xac, 0x19, 0x82]
+  }
+}
+
+test "a command takes the lowest and the highest address" {
+  expect readdressed([0x14, 0x5e, 0x3d, 0xac, 0x19, 0x82], 0)
+    == [0x10, 0x00, 0x3d, 0xac, 0x19, 0x88]
+  expect readdressed([0x20, 0x03, 0x14, 0x98, 0x00, 0x14], 16_383)
+    == [0x2f, 0xff, 0xd4, 0x98, 0x00, 0x0b]
+}
+
+test "a new address keeps the spare bits" {
+  expect readdressed([0x3f, 0xff, 0xf0, 0x07, 0xf8, 0x10], 7)
+    == [0x30, 0x01, 0xf0, 0x07, 0xf8, 0x18]
+  expect readdressed([0x3f, 0xff, 0xf0, 0x07, 0xf8, 0x84], 7)
+    == [0x30, 0x01, 0xf0, 0x07, 0xf8, 0x8c]
+}
+
+test "an address is changed in the caller's buffer" {
+  (first, last) = (written(:turnout(diverging)), written(:signal(caution)))
+  var buffer = concat([first, written(:throttle(reversing)), last])
+  readdress(edit buffer[6..12], 3)
+  expect buffer[6..12] == [0x10, 0x00, 0xfd, 0xac, 0x19, 0x9b]
+  expect buffer[..6] == first and buffer[12..] == last
+}
+
+// Returns the message of a refusal, which has to leave the bytes unchanged.
+fn refusal_of(bytes: [u8], address: Int) -> Text {
+  var changed = copy bytes
+  readdress(edit changed, address) catch refusal {
+    expect changed == bytes
+    return "{refusal}"
+  }
+
+  panic("the address was accepted")
+}
+
+test "a new address that doesn't fit is refused as it is by write" {
+  expect refusal_of([0x14, 0x5e, 0x3d, 0xac, 0x19, 0x82], 16_384)
+    == "throttle address 16384 is outside 0 to 16383"
+  expect refusal_of([0x20, 0x03, 0x14, 0x98, 0x00, 0x14], -1)
+    == "signal address -1 is outside 0 to 16383"
+
+  address = each(Int.min_value(), -1, 16_384, Int.max_value())
+  frame = written(:turnout(diverging))
+  expect readdressed(frame, address) fails WriteError.address(:turnout, address)
+  expect refusal_of(frame, address) == "turnout address {address} is outside 0 to 16383"
+}
+
+fn expect_not_readdressed(bytes: [u8], error: ReadError) {
+  for address in [3, 16_384] {
+    var changed = copy bytes
+    expect readdress(edit changed, address) fails ReadError(refusal) and refusal == error
+    expect refusal_of(bytes, address) == "{error}"
+  }
+}
+
+test "bytes that aren't a command are refused before their new address is" {
+  expect_not_readdressed([], :wrong_size)
+  expect_not_readdressed([0x14, 0x5e, 0x3d, 0xac, 0x19], :wrong_size)
+  expect_not_readdressed([0x14, 0x5e, 0x3d, 0xac, 0x19, 0x82, 0x00], :wrong_size)
+  expect_not_readdressed([0x40, 0, 0, 0, 0, 0x14], :unknown_kind)
+}
+
+test "a new address never hides damage, even to the kind, the old address or the check" {
+  command = each(Command.throttle(reversing), :signal(caution), :turnout(diverging))
+  for first in 0..=43 {
+    for choice in 1..32 {
+      var frame = written(command)
+      for i in 0..5 {
+        bit = first + i
+        if (choice >> i) & 1 == 1 { frame[bit / 8] ^= u8(0x80) >> (bit % 8) }
+      }
+
+      expect_not_readdressed(frame, :damaged)
+    }
+  }
+}
+
+test "a command that was never sealed is refused a new address" {
+  expect_not_readdressed([0x14, 0x5e, 0x3d, 0xac, 0x19, 0x80], :damaged)
+}
+
+test "a new address changes only the address's bits and the check's" (noise: Frame, drawn: u16) {
+  address = Int(drawn) % 16_384
+  var frame = copy noise
+  frame[0] = u8(each(1, 2, 3) << 4) | (frame[0] & 0x0f)
+  command_check.seal(edit frame)
+
+  changed = readdressed(frame, address)
+  for index, kept in [u8(0xf0), 0x00, 0x3f, 0xff, 0xff, 0xe0] {
+    expect changed[index] & kept == frame[index] & kept
+  }
+
+  expect read(changed) == match read(frame) {
+    :throttle(values) => Command.throttle(ThrottleCommand { ..values, address })
+    :signal(values) => :signal(SignalCommand { ..values, address })
+    :turnout(values) => :turnout(TurnoutCommand { ..values, address })
+  }
+}
