@@ -118,7 +118,7 @@ Sealing and checking go a bit at a time, so writing a whole command and reading 
     stet build bench/traffic.stet -o tmp/traffic && tmp/traffic
     stet build bench/whole.stet -o tmp/whole && tmp/whole
 
-The demo builds all three commands in one buffer. bench/main.stet does 100 million reads and writes of a scaled field in under half a second. bench/traffic.stet writes, reads and changes a mix of commands, and then writes and reads a layout that's made at run time. Its 500 rounds of 100,000 frames take 2 to 4 s on one core of a shared server. bench/whole.stet writes ten million whole commands and reads them back in under 2 s.
+The demo builds all three commands in one buffer. bench/main.stet does 100 million reads and writes of a scaled field in under half a second. bench/traffic.stet writes, reads and changes a mix of commands, and then writes and reads a layout that's made at run time. Its 500 rounds of 100,000 frames take 2 to 4 s on one core of a shared server. bench/whole.stet writes ten million whole commands and reads them back in under 2 s, and then makes ten million changes of address in about as long.
 
 ## What's proved, and what's tested
 Proved, for every position, width, sign, step, pattern and start, and every six-byte frame:
@@ -145,7 +145,7 @@ Only tested:
 - That spare bits which are set don't change the command that's read.
 - How a command prints, the errors' messages, and which `LayoutError` a field gets if it has several faults.
 - That the optimized program agrees with the proofs. test/ties.sh tries every width and step that rounds by multiplying, at the ties at each end of the field and around zero.
-- The speed. test/volume.sh allows 20 s for 200 million reads and writes, and test/whole.sh as long for ten million whole commands.
+- The speed. test/volume.sh allows 20 s for 200 million reads and writes, and test/whole.sh as long for ten million whole commands and ten million changes of address.
 
 Checked at run time: that a frame is six bytes, wherever your program doesn't prove it.
 

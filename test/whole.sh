@@ -1,6 +1,6 @@
 #!/bin/sh
 # Runs the optimized benchmark of whole commands, which checks what it reads. Writing ten million
-# and reading them back has to take seconds at most.
+# and reading them back has to take seconds at most, and so do ten million changes of address.
 set -e
 folder=$(mktemp -d)
 trap 'rm -r "$folder"' EXIT
