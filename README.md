@@ -131,7 +131,8 @@ Proved, for every position, width, sign, step, pattern and start, and every six-
 - `seal` stores the CRC that's described above, and changes no other bit. `is_intact` is true exactly when that CRC is what's stored. So a sealed frame is intact, and with any one bit flipped it isn't.
 - `write` accepts a command exactly when all its values fit. The frame then has spare bits of zero, and `read` returns that command with each value at its nearest step. Otherwise the frame is unchanged, and the `WriteError` holds the first value that doesn't fit.
 - `read` accepts exactly the six-byte frames that are intact and have a known kind, and refuses other bytes with the first reason that applies. A frame that it accepts is refused as damaged after any flips within five neighboring bits.
-- A view's `get`, `set`, `seal` and `is_intact`, and `begin`, `kind_of`, `write` and `read`, never allocate, and never panic on a six-byte frame. Adding a field never panics, and nor do `kind_of` and `read` on bytes of any size.
+- `readdress` accepts exactly the bytes that `read` does, with an address from 0 to 16,383. It changes no bit but the address's and the check's, and `read` then returns the same command with the new address. Otherwise the bytes are unchanged, and it fails with the first reason that applies. So bytes that `read` refused are still refused afterwards, for the same reason.
+- A view's `get`, `set`, `seal` and `is_intact`, and `begin`, `kind_of`, `write`, `read` and `readdress`, never allocate, and never panic on a six-byte frame. Adding a field never panics, and nor do `kind_of`, `read` and `readdress` on bytes of any size.
 
 Where the proofs stop:
 - Scaled fields are proved for one Decimal type of each number of places, from 0 to 18. Your own type differs from one of those only by its name.

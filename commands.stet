@@ -314,7 +314,31 @@ pub fn read(bytes: [u8]) -> Command fails ReadError {
 // Gives the command that the bytes hold a new address, and seals it again. It refuses what `read`
 // does, and then an address that `write` would, and a refusal changes nothing.
 pub fn readdress(edit bytes: [u8], address: Int) fails ReadError | WriteError {
+  spec is_sealed = (old bytes).size == 6 and throttle.check.is_right_in(old bytes)
+  spec old_kind = kind_in(old bytes)
+
   claim never allocates
+  claim succeeds == (is_sealed and old_kind is not none and 0 <= address <= 16_383)
+  claim if fails { bytes == old bytes }
+  claim if fails ReadError(error) {
+    match error {
+      :wrong_size => (old bytes).size != 6
+      :damaged => (old bytes).size == 6 and not is_sealed
+      :unknown_kind => is_sealed and old_kind is none
+    }
+  }
+
+  claim if fails WriteError(error) {
+    is_sealed and error is :address(named, value) and old_kind == named and value == address
+  }
+
+  claim if succeeds { throttle.address.value_in(bytes) == address }
+  claim if succeeds { throttle.check.is_right_in(bytes) }
+  claim if succeeds {
+    every bit in 0..43 {
+      4 <= bit < 18 or bit_at(bytes, bit) == bit_at(old bytes, bit)
+    }
+  }
 
   // Damage has to be refused here, since the new seal would hide it from whoever reads the frame.
   kind = checked_kind(bytes)

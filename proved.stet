@@ -219,6 +219,45 @@ pub fn read_never_panics(bytes: [u8]) {
   _ = commands.read(bytes) catch _ {}
 }
 
+// A command that's given a new address reads back as the same command with that address.
+pub fn new_address_reads_back(edit bytes: [u8], address: Int) -> Bool {
+  claim result
+
+  before = commands.read(bytes) catch _ { return true }
+  commands.readdress(edit bytes, address) catch _ { return not (0 <= address <= 16_383) }
+  proof {
+    railbits.same_bits_same_value(commands.throttle.speed.steps, old bytes, bytes)
+    railbits.same_bits_same_value(commands.throttle.ramp.steps, old bytes, bytes)
+    railbits.same_bits_same_value(commands.signal.speed_limit.steps, old bytes, bytes)
+    railbits.same_bits_same_value(commands.signal.brightness.steps, old bytes, bytes)
+    railbits.same_bits_same_value(commands.turnout.trim.steps, old bytes, bytes)
+    railbits.same_bits_same_value(commands.turnout.travel.steps, old bytes, bytes)
+  }
+
+  prove commands.kind_in(bytes) == commands.kind_in(old bytes)
+  after = commands.read(bytes) catch _ { return false }
+  match before {
+    :throttle(values) => after == :throttle(commands.ThrottleCommand { ..values, address })
+    :signal(values) => after == :signal(commands.SignalCommand { ..values, address })
+    :turnout(values) => after == :turnout(commands.TurnoutCommand { ..values, address })
+  }
+}
+
+// A relay never makes a command of bytes that weren't one. Whatever their size and contents, and
+// whatever the address, bytes that `read` refuses are still refused, for the same reason.
+pub fn new_address_hides_no_damage(edit bytes: [u8], address: Int) -> Bool {
+  claim result
+
+  before = refusal_of(bytes)
+  commands.readdress(edit bytes, address) catch _ {}
+  refusal_of(bytes) == before
+}
+
+fn refusal_of(bytes: [u8]) -> commands.ReadError? {
+  _ = commands.read(bytes) catch error { return error }
+  none
+}
+
 // Generic code is only proved for the types that it's given. A Decimal has from 0 to 18 places and
 // nothing else to tell it apart, so this gives it one of each.
 pub fn use_every_decimal(request: Request, step: Int, value: Int) {

@@ -154,3 +154,10 @@ proof fn placing_keeps_top(field: IntField, word: u64) {
   claim top_number((word >> field.position) <<% field.position, field.width, field.sign)
     == top_number(word, field.width, field.sign) by bits
 }
+
+// A field's value depends only on its own bits.
+internal proof fn same_bits_same_value(field: IntField, a: [u8], b: [u8]) {
+  require a.size == 6, b.size == 6, agree_in(a, b, field.position, field.position + field.width)
+
+  claim field.value_in(a) == field.value_in(b)
+}
