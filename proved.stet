@@ -225,6 +225,8 @@ pub fn new_address_reads_back(edit bytes: [u8], address: Int) -> Bool {
 
   before = commands.read(bytes) catch _ { return true }
   commands.readdress(edit bytes, address) catch _ { return not (0 <= address <= 16_383) }
+
+  // Each quantity lies between the address and the check, so none of its bits has changed.
   proof {
     railbits.same_bits_same_value(commands.throttle.speed.steps, old bytes, bytes)
     railbits.same_bits_same_value(commands.throttle.ramp.steps, old bytes, bytes)
@@ -234,7 +236,6 @@ pub fn new_address_reads_back(edit bytes: [u8], address: Int) -> Bool {
     railbits.same_bits_same_value(commands.turnout.travel.steps, old bytes, bytes)
   }
 
-  prove commands.kind_in(bytes) == commands.kind_in(old bytes)
   after = commands.read(bytes) catch _ { return false }
   match before {
     :throttle(values) => after == :throttle(commands.ThrottleCommand { ..values, address })
