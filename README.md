@@ -103,6 +103,8 @@ A `Command` is `:throttle(ThrottleCommand)`, `:signal(SignalCommand)` or `:turno
 - **Flips across six neighboring bits** are missed when they're just the first, the fourth and the sixth.
 - **Heavier damage** is missed about once in 32 times, as 569 of the 17,296 ways to flip three bits are. One in 32 frames of pure noise is intact, though six bytes of 00 or of ff aren't.
 
+Bits are neighbors by their numbers, so send each byte's top bit first. If your link sends the low bit first, a burst of four or five bits that crosses two bytes can be missed.
+
 A check can't tell that a whole frame was lost, repeated or forged. And sealing hides any damage that's already there, so ask `is_intact` before you change a frame that you received through a view. `readdress` asks for you.
 
 ## Speed
@@ -122,23 +124,24 @@ The demo builds all three commands in one buffer. bench/main.stet does 100 milli
 
 ## What's proved, and what's tested
 Proved, for every position, width, sign, step, pattern and start, and every six-byte frame:
-- A whole number or a flag reads back as it was written. A quantity reads back as its nearest step, with ties going away from zero, whether its field multiplies or divides. The bits are in the order that's given above.
+- A whole number or a flag reads back as it was written. A quantity reads back as its nearest step, with ties going away from zero. The bits are in the order that's given above.
 - Setting a field leaves every other bit alone, so it never changes a field that it doesn't overlap.
-- A value is refused exactly when it doesn't fit, once it's rounded, and then the frame is unchanged. The `DoesNotFit` names that field.
+- A value is refused exactly when it doesn't fit, once it's rounded, and then the frame is unchanged. The `DoesNotFit` gives that field's position and width.
 - `min()` and `max()` are the lowest and highest values that a field holds. Each reads back exactly, and nothing between them is refused.
-- A layout accepts a field exactly when it has at least one bit, lies inside the frame, overlaps no earlier field, and has a usable step if it's scaled. A check also has to be the layout's first, with a width, a pattern and a start as above. A field that's refused leaves the layout as it was, and its `LayoutError` names a fault that it really has.
+- A layout accepts a field exactly when it has at least one bit, lies inside the frame and overlaps no earlier field. A scaled field also needs a step above 0, and a range that its Decimal type can hold. A check also needs a width, a pattern and a start as above, and a layout that has no check yet.
+- A field that's refused leaves the layout as it was, and its `LayoutError` names a fault that it really has.
 - `begin` leaves the kind's code in bits 0 to 3, and zero in every other bit. `kind_of` finds a kind exactly when it's given six bytes that start with that kind's code.
 - `seal` stores the CRC that's described above, and changes no other bit. `is_intact` is true exactly when that CRC is what's stored. So a sealed frame is intact, and with any one bit flipped it isn't.
 - `write` accepts a command exactly when all its values fit. The frame then has spare bits of zero, and `read` returns that command with each value at its nearest step. Otherwise the frame is unchanged, and the `WriteError` holds the first value that doesn't fit.
-- `read` accepts exactly the six-byte frames that are intact and have a known kind, and refuses other bytes with the first reason that applies. A frame that it accepts is refused as damaged after any flips within five neighboring bits.
+- `read` accepts exactly the six-byte frames that are intact and have a known kind, and refuses other bytes with the first reason that applies. A frame that it accepts is refused as damaged after any flips within five neighboring bits. [Other damage can be missed](#what-five-check-bits-can-miss).
 - `readdress` accepts exactly the bytes that `read` does, with an address from 0 to 16,383. It changes no bit but the address's and the check's, and `read` then returns the same command with the new address. Otherwise the bytes are unchanged, and it fails with the first reason that applies. So bytes that `read` refused are still refused afterwards, for the same reason.
 - A view's `get`, `set`, `seal` and `is_intact`, and `begin`, `kind_of`, `write`, `read` and `readdress`, never allocate, and never panic on a six-byte frame. Adding a field never panics, and nor do `kind_of`, `read` and `readdress` on bytes of any size.
 
 Where the proofs stop:
 - Scaled fields are proved for one Decimal type of each number of places, from 0 to 18. Your own type differs from one of those only by its name.
-- Rounding by multiplication starts from a float division, whose bits the prover can't follow. So the compiler tries it for all 262,144 steps that round that way, and the proof rests on that. It takes a float division to give the same answer at run time as it did there.
+- Rounding to a small step uses a float division, which the prover can't follow. So the compiler tries that division for all 262,144 such steps, and the proof assumes that it gives the same answers when your program runs.
 - That nothing allocates is checked in the native code that's built here, and not in your program or in JavaScript.
-- A layout only knows its own fields. Views from two layouts may overlap.
+- A layout only knows its own fields. Views from two layouts may overlap, and nothing stops you from using a view on the wrong kind of frame. So setting `throttle.speed` on a signal changes its lamps.
 
 Only tested:
 - Where each of the commands' fields lies, and its sign and step, against frames and ranges that were worked out by hand.
