@@ -5,6 +5,12 @@ import railbits { DoesNotFit, Layout, ScaledField, frame_size }
 import railbits/commands { Degrees, signal, throttle, turnout }
 
 fn send_train_to_siding(edit buffer: [u8; 3 * frame_size]) {
+  // A receiver accepts every frame in the buffer.
+  claim succeeds
+  claim every i in 0..buffer.size / frame_size {
+    refusal_of(buffer[i * frame_size..(i + 1) * frame_size]) is none
+  }
+
   edit points = buffer[..frame_size]
   commands.begin(edit points, :turnout)
   turnout.address.set(edit points, 7)
@@ -33,6 +39,12 @@ fn describe(frame: [u8]) -> Text {
       "turnout {turnout.address.get(frame)} is {route}, trimmed by {turnout.trim.get(frame)} degrees"
     }
   }
+}
+
+// Why a receiver would refuse these bytes, or none if they're a command. Only claims use this.
+fn refusal_of(bytes: [u8]) -> commands.ReadError? {
+  _ = commands.read(bytes) catch refusal { return refusal }
+  none
 }
 
 type Rpm = Decimal(2)
