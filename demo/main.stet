@@ -2,7 +2,9 @@
 // its own.
 import codec
 import railbits { DoesNotFit, Layout, ScaledField, frame_size }
-import railbits/commands { Degrees, signal, throttle, turnout }
+import railbits/commands {
+  Degrees, SignalCommand, ThrottleCommand, TurnoutCommand, signal, throttle, turnout,
+}
 
 fn send_train_to_siding(edit buffer: [u8; 3 * frame_size]) {
   // A receiver accepts every frame in the buffer.
@@ -11,22 +13,14 @@ fn send_train_to_siding(edit buffer: [u8; 3 * frame_size]) {
     refusal_of(buffer[i * frame_size..(i + 1) * frame_size]) is none
   }
 
-  edit points = buffer[..frame_size]
-  commands.begin(edit points, :turnout)
-  turnout.address.set(edit points, 7)
-  turnout.thrown.set(edit points, true)
-  turnout.trim.set(edit points, -2.5)
+  points = TurnoutCommand { address: 7, thrown: true, trim: -2.5, travel: 0 }
+  commands.write(edit buffer[..frame_size], :turnout(points))
 
-  edit lamps = buffer[frame_size..2 * frame_size]
-  commands.begin(edit lamps, :signal)
-  signal.address.set(edit lamps, 12)
-  signal.yellow.set(edit lamps, true)
-  signal.speed_limit.set(edit lamps, 40)
+  lamps = SignalCommand { address: 12, yellow: true, speed_limit: 40, brightness: 0 }
+  commands.write(edit buffer[frame_size..2 * frame_size], :signal(lamps))
 
-  edit engine = buffer[2 * frame_size..]
-  commands.begin(edit engine, :throttle)
-  throttle.address.set(edit engine, 4472)
-  throttle.speed.set(edit engine, -37.3)  // The nearest step is -37.25.
+  engine = ThrottleCommand { address: 4472, speed: -37.3, ramp: 0 }  // The nearest step is -37.25.
+  commands.write(edit buffer[2 * frame_size..], :throttle(engine))
 }
 
 fn describe(frame: [u8]) -> Text {

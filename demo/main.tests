@@ -1,5 +1,4 @@
 import system { FakeLog, FakeStdout }
-import railbits/commands { SignalCommand, ThrottleCommand, TurnoutCommand }
 
 test "the demo reads back what it wrote, and its refused value changes nothing" {
   var stdout = FakeStdout.new()
