@@ -23,3 +23,13 @@ test "the demo's commands read whole, whatever its buffer held" (before: [u8; 3 
   expect commands.read(buffer[12..])
     == :throttle(ThrottleCommand { address: 4472, speed: -37.25, ramp: 0 })
 }
+
+test "the demo's reader describes a command, and gives the refusal of other bytes" {
+  damaged = "damaged: the frame doesn't match its check"
+  expect describe([0x14, 0x5e, 0x3d, 0xac, 0x19, 0x82]) == "engine 4472 runs at -37.250 km/h"
+  expect describe([0x14, 0x5e, 0x1d, 0xac, 0x19, 0x82]) == damaged
+  expect describe([0x14, 0x5e, 0x3d, 0xac, 0x00, 0x00]) == damaged
+  expect describe([0x14, 0x5e, 0x3d, 0xac, 0x19]) == "wrong size: a command is 6 bytes"
+  expect describe([0x40, 0, 0, 0, 0, 0x14])
+    == "unknown kind: the frame isn't a throttle, a signal or a turnout"
+}
