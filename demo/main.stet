@@ -24,6 +24,9 @@ fn send_train_to_siding(edit buffer: [u8; 3 * frame_size]) {
 }
 
 fn describe(frame: [u8]) -> Text {
+  // Bytes that a receiver refuses get that refusal's message, and no values.
+  claim if refusal_of(frame) is some(refusal) { result == "{refusal}" }
+
   kind = commands.kind_of(frame) else return "not a command"
   match kind {
     :throttle => "engine {throttle.address.get(frame)} runs at {throttle.speed.get(frame)} km/h"
