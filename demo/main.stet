@@ -2,9 +2,7 @@
 // its own.
 import codec
 import railbits { DoesNotFit, Layout, ScaledField, frame_size }
-import railbits/commands {
-  Degrees, SignalCommand, ThrottleCommand, TurnoutCommand, signal, throttle, turnout,
-}
+import railbits/commands { Degrees, SignalCommand, ThrottleCommand, TurnoutCommand }
 
 fn send_train_to_siding(edit buffer: [u8; 3 * frame_size]) {
   // A receiver accepts every frame in the buffer.
@@ -27,13 +25,13 @@ fn describe(frame: [u8]) -> Text {
   // Bytes that a receiver refuses get that refusal's message, and no values.
   claim if refusal_of(frame) is some(refusal) { result == "{refusal}" }
 
-  kind = commands.kind_of(frame) else return "not a command"
-  match kind {
-    :throttle => "engine {throttle.address.get(frame)} runs at {throttle.speed.get(frame)} km/h"
-    :signal => "signal {signal.address.get(frame)} allows {signal.speed_limit.get(frame)} km/h"
-    :turnout => {
-      route = if turnout.thrown.get(frame) { "thrown" } else { "closed" }
-      "turnout {turnout.address.get(frame)} is {route}, trimmed by {turnout.trim.get(frame)} degrees"
+  command = commands.read(frame) catch refusal { return "{refusal}" }
+  match command {
+    :throttle(engine) => "engine {engine.address} runs at {engine.speed} km/h"
+    :signal(lamps) => "signal {lamps.address} allows {lamps.speed_limit} km/h"
+    :turnout(points) => {
+      route = if points.thrown { "thrown" } else { "closed" }
+      "turnout {points.address} is {route}, trimmed by {points.trim} degrees"
     }
   }
 }
