@@ -14,6 +14,8 @@
 8. Sealing changes only the check's bits.
 9. Reading a command, or changing its address, never panics, whatever the size and contents of the bytes.
 10. Changing an address changes no bit but the address's and the check's, and a command that's accepted reads back with the new address. A refusal leaves my bytes unchanged.
+11. Every command that the demo builds is accepted when it's read whole, with the values that the demo says it has.
+12. The demo never describes as a command any bytes that reading a whole command refuses. It gives that refusal's message, and no values.
 
 ## Other rules that a user would notice
 - A value that's just past a field's end fits if it rounds back inside. So a field that ends at 511.75, in steps of 0.25, takes 511.8 and refuses 511.875.

@@ -120,7 +120,9 @@ Sealing and checking go a bit at a time, so writing a whole command and reading 
     stet build bench/traffic.stet -o tmp/traffic && tmp/traffic
     stet build bench/whole.stet -o tmp/whole && tmp/whole
 
-The demo builds all three commands in one buffer. bench/main.stet does 100 million reads and writes of a scaled field in under half a second. bench/traffic.stet writes, reads and changes a mix of commands, and then writes and reads a layout that's made at run time. Its 500 rounds of 100,000 frames take 2 to 4 s on one core of a shared server. bench/whole.stet writes ten million whole commands and reads them back in under 2 s, and then makes ten million changes of address in about as long.
+The demo writes all three commands whole into one buffer, and reads them back as a receiver would. Then it uses views on a layout of its own.
+
+bench/main.stet does 100 million reads and writes of a scaled field in under half a second. bench/traffic.stet writes, reads and changes a mix of commands, and then writes and reads a layout that's made at run time. It times just the views, and doesn't seal its frames, so don't copy it for a sender. Its 500 rounds of 100,000 frames take 2 to 4 s on one core of a shared server. bench/whole.stet writes ten million whole commands and reads them back in under 2 s, and then makes ten million changes of address in about as long.
 
 ## What's proved, and what's tested
 Proved, for every position, width, sign, step, pattern and start, and every six-byte frame:
@@ -136,6 +138,7 @@ Proved, for every position, width, sign, step, pattern and start, and every six-
 - `read` accepts exactly the six-byte frames that are intact and have a known kind, and refuses other bytes with the first reason that applies. A frame that it accepts is refused as damaged after any flips within five neighboring bits. [Other damage can be missed](#what-five-check-bits-can-miss).
 - `readdress` accepts exactly the bytes that `read` does, with an address from 0 to 16,383. It changes no bit but the address's and the check's, and `read` then returns the same command with the new address. Otherwise the bytes are unchanged, and it fails with the first reason that applies. So bytes that `read` refused are still refused afterwards, for the same reason.
 - A view's `get`, `set`, `seal` and `is_intact`, and `begin`, `kind_of`, `write`, `read` and `readdress`, never allocate, and never panic on a six-byte frame. Adding a field never panics, and nor do `kind_of`, `read` and `readdress` on bytes of any size.
+- `read` accepts every command that the demo builds. For any bytes that `read` refuses, the demo's reader gives that refusal's message and nothing else.
 
 Where the proofs stop:
 - Scaled fields are proved for one Decimal type of each number of places, from 0 to 18. Your own type differs from one of those only by its name.
@@ -148,6 +151,7 @@ Only tested:
 - That the commands' check has pattern 5 and start 31, that all three `check` views are the same, and which damage it misses.
 - That spare bits which are set don't change the command that's read.
 - How a command prints, the errors' messages, and which `LayoutError` a field gets if it has several faults.
+- The values in the demo's three commands, and how its reader describes a command that `read` accepts.
 - That the optimized program agrees with the proofs. test/ties.sh tries every width and step that rounds by multiplying, at the ties at each end of the field and around zero.
 - The speed. test/volume.sh allows 20 s for 200 million reads and writes, and test/whole.sh as long for ten million whole commands and ten million changes of address.
 
