@@ -105,6 +105,8 @@ A `Command` is `:throttle(ThrottleCommand)`, `:signal(SignalCommand)` or `:turno
 
 Bits are neighbors by their numbers, so send each byte's top bit first. If your link sends the low bit first, a burst of four or five bits that crosses two bytes can be missed.
 
+**Your link has to mark the start of each frame,** because six bytes can't show where a frame began. A stream that's read out of step can pass the check, and command another engine. Engine 4472 at 10 km/h is 14 5e 00 a0 19 9a, with a ramp of 2.5 s and the headlight on. Sent over and over and read two bytes early, it's 19 9a 14 5e 00 a0 every time, which is an emergency stop for engine 9832. So getting the same command twice doesn't show that you're in step.
+
 A check can't tell that a whole frame was lost, repeated or forged. And sealing hides any damage that's already there, so ask `is_intact` before you change a frame that you received through a view. `readdress` asks for you.
 
 ## Speed

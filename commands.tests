@@ -313,6 +313,21 @@ test "the damage that the README says can be missed" {
   expect missed_triples == 569
 }
 
+test "a repeated command that's read out of step can be a command for another engine" {
+  sent = ThrottleCommand { ..reversing, speed: 10 }
+  stream = concat([written(:throttle(sent)), written(:throttle(sent))])
+  expect stream[..6] == [0x14, 0x5e, 0x00, 0xa0, 0x19, 0x9a]
+  expect read(stream[..6]) == :throttle(sent)
+  expect stream[4..10] == [0x19, 0x9a, 0x14, 0x5e, 0x00, 0xa0]
+  expect read(stream[4..10]) == :throttle(ThrottleCommand {
+    address: 9832,
+    speed: 325.75,
+    ramp: 51.2,
+    headlight: true,
+    emergency_stop: true,
+  })
+}
+
 fn readdressed(frame: Frame, address: Int) -> Frame {
   var changed = copy frame
   readdress(edit changed, address)
