@@ -1,8 +1,5 @@
 # Notes
 
-## Open questions
-- **Is it right that `readdress` refuses a damaged command?** The ticket for it lists three refusals, and damage isn't one. But it also has the frame sealed afterwards, which would turn a damaged command into a good one that says something else, against rule 6. So it refuses a frame that isn't intact as damaged, where `read` does: after the size, and before the kind, since the flipped bit may be one of the kind's. That includes a frame that was never sealed, which can't be told from a damaged one. Intact frames, and bytes of the wrong size, get just the ticket's answers.
-
 ## Rules that must always hold
 1. A value reads back as I wrote it, rounded to the field's nearest step, even the most negative one that the field holds.
 2. Setting a field leaves every other bit alone, even those of the check.
@@ -11,9 +8,9 @@
 5. Getting, setting, sealing, checking, writing, reading and changing an address work on my own bytes, and allocate nothing, even when they refuse.
 6. Damage is never taken for a command: a sealed command with one bit flipped, or any flips within five neighboring bits, is refused as damaged. In any layout, a sealed frame is intact, and with one bit flipped it isn't.
 7. A command is written whole or not at all: it reads back with each value at its nearest step, or it's refused and my bytes are unchanged. Every command whose values fit is accepted.
-8. Sealing changes only the check's bits.
+8. Sealing changes only the check's bits. A frame is intact exactly when its stored check is right, whether or not I sealed it.
 9. Reading a command, or changing its address, never panics, whatever the size and contents of the bytes.
-10. Changing an address changes no bit but the address's and the check's, and a command that's accepted reads back with the new address. A refusal leaves my bytes unchanged.
+10. Changing an address changes no bit but the address's and the check's, and a command that's accepted reads back with the new address. A frame that isn't intact is refused as damaged, after the size and before the kind. A refusal leaves my bytes unchanged.
 11. Every command that the demo builds is accepted when it's read whole, with the values that the demo says it has.
 12. The demo never describes as a command any bytes that reading a whole command refuses. It gives that refusal's message, and no values.
 

@@ -79,8 +79,8 @@ A `Command` is `:throttle(ThrottleCommand)`, `:signal(SignalCommand)` or `:turno
 
 - `write(edit frame, command)` replaces all six bytes, with each value rounded, the spare bits zero and the check sealed. If a value doesn't fit, it changes nothing and fails with a `WriteError` for the first such field in bit order, such as `:speed(value)` or `:address(kind, value)`.
 - `read(bytes)` takes any bytes. It fails with the first `ReadError` that applies: `:wrong_size`, `:damaged` or `:unknown_kind`. Spare bits only count toward the check.
-- `readdress(edit bytes, address)` takes any bytes, gives the command that they hold a new address in place, and seals it again. Its kind, other fields and spare bits stay. It fails with the `ReadError` that `read` would, and then with the `WriteError` `:address(kind, value)`, and a refusal changes nothing. So it refuses a damaged or unsealed frame, and doesn't pass it on as a good one. To tell the refusals apart, `match` on `ReadError(reason)` and `WriteError(reason)`.
-- To work a field at a time, use the views in `throttle`, `signal` and `turnout`. `begin(edit frame, kind)` clears a frame and sets its kind, and `kind_of(bytes)` finds the kind of any six bytes that have one. A view doesn't look at the kind, and only the `check` view writes or tests the check.
+- `readdress(edit bytes, address)` takes any bytes, gives the command that they hold a new address in place, and seals it again. Its kind, other fields and spare bits stay. It fails with the `ReadError` that `read` would, and then with the `WriteError` `:address(kind, value)`, and a refusal changes nothing. So it refuses a frame that isn't intact, though [some damage and some forgotten seals pass the check](#what-five-check-bits-can-miss). To tell the refusals apart, `match` on `ReadError(reason)` and `WriteError(reason)`.
+- To work a field at a time, use the views in `throttle`, `signal` and `turnout`. `begin(edit frame, kind)` clears a frame and sets its kind, and `kind_of(bytes)` finds the kind of any six bytes that have one. A view doesn't look at the kind, and only the `check` view writes or tests the check, so call `check.seal` last.
 
 | Command | Field | Bits | Values | Step |
 |-|-|-|-|-|
@@ -104,6 +104,8 @@ A `Command` is `:throttle(ThrottleCommand)`, `:signal(SignalCommand)` or `:turno
 - **Heavier damage** is missed about once in 32 times, as 569 of the 17,296 ways to flip three bits are. One in 32 frames of pure noise is intact, though six bytes of 00 or of ff aren't.
 
 Bits are neighbors by their numbers, so send each byte's top bit first. If your link sends the low bit first, a burst of four or five bits that crosses two bytes can be missed.
+
+**A forgotten seal passes about one time in 32.** The bytes can't show whether you sealed them, so a frame is intact exactly when its stored check is right, even by chance. `read` and `readdress` accept the unsealed throttle 14 5e 00 60 19 80, at 6 km/h, and refuse the same at 6.25. So one frame that works doesn't show that your program seals them.
 
 **Your link has to mark the start of each frame,** because six bytes can't show where a frame began. A stream that's read out of step can pass the check, and command another engine. Engine 4472 at 10 km/h is 14 5e 00 a0 19 9a, with a ramp of 2.5 s and the headlight on. Sent over and over and read two bytes early, it's 19 9a 14 5e 00 a0 every time, which is an emergency stop for engine 9832. So getting the same command twice doesn't show that you're in step.
 

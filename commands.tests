@@ -420,8 +420,33 @@ test "a new address never hides damage, even to the kind, the old address or the
   }
 }
 
-test "a command that was never sealed is refused a new address" {
+// A throttle that's built a field at a time, and never sealed.
+fn unsealed(speed: Kmh) -> Frame {
+  var frame = [u8(0xff); frame_size]
+  begin(edit frame, :throttle)
+  throttle.address.set(edit frame, 4472)
+  throttle.speed.set(edit frame, speed)
+  throttle.ramp.set(edit frame, 2.5)
+  throttle.headlight.set(edit frame, true)
+  frame
+}
+
+test "an unsealed command is refused a new address, unless its check happens to be right" {
   expect_not_readdressed([0x14, 0x5e, 0x3d, 0xac, 0x19, 0x80], :damaged)
+  expect unsealed(6.25) == [0x14, 0x5e, 0x00, 0x64, 0x19, 0x80]
+  expect_not_readdressed(unsealed(6.25), :damaged)
+  expect unsealed(6) == [0x14, 0x5e, 0x00, 0x60, 0x19, 0x80]
+  expect readdressed(unsealed(6), 3) == [0x10, 0x00, 0xc0, 0x60, 0x19, 0x99]
+}
+
+test "a forgotten seal passes at one speed in 32" {
+  var passed = 0
+  for steps in -2048..2048 {
+    _ = read(unsealed(Kmh.units(steps * 250))) catch :damaged { continue }
+    passed += 1
+  }
+
+  expect passed == 4096 / 32
 }
 
 test "a new address changes only the address's bits and the check's" (noise: Frame, drawn: u16) {
