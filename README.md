@@ -97,6 +97,16 @@ A `Command` is `:throttle(ThrottleCommand)`, `:signal(SignalCommand)` or `:turno
 | | `trim` | 19–28 | -51.2 to 51.1 degrees | 0.1 |
 | | `travel` | 29–36 | 0 to 12.75 s | 0.05 |
 
+### After a refusal
+**After a refused `write` or `readdress`, your bytes may still hold the earlier good command, so sending them repeats it.** Send them only if the call succeeded.
+
+Even an emergency stop is refused if its speed or its ramp doesn't fit, and that leaves the train's running command in your buffer. So write a stop with speed 0 and ramp 0, which is accepted for every address from 0 to 16,383:
+
+```stet
+stop = ThrottleCommand { address: 4472, speed: 0, ramp: 0, emergency_stop: true }
+commands.write(edit frame, :throttle(stop))
+```
+
 ### What five check bits can miss
 `read` always notices one flipped bit, and any flips within five neighboring bits. Other damage can turn one good command into another:
 - **Two flips** are missed exactly when they're 31 bits apart, which is 17 of the 1,128 pairs.
@@ -139,6 +149,7 @@ Proved, for every position, width, sign, step, pattern and start, and every six-
 - `begin` leaves the kind's code in bits 0 to 3, and zero in every other bit. `kind_of` finds a kind exactly when it's given six bytes that start with that kind's code.
 - `seal` stores the CRC that's described above, and changes no other bit. `is_intact` is true exactly when that CRC is what's stored. So a sealed frame is intact, and with any one bit flipped it isn't.
 - `write` accepts a command exactly when all its values fit. The frame then has spare bits of zero, and `read` returns that command with each value at its nearest step. Otherwise the frame is unchanged, and the `WriteError` holds the first value that doesn't fit.
+- An emergency stop with speed 0 and ramp 0 is accepted for every address from 0 to 16,383, and reads back as that stop.
 - `read` accepts exactly the six-byte frames that are intact and have a known kind, and refuses other bytes with the first reason that applies. A frame that it accepts is refused as damaged after any flips within five neighboring bits. [Other damage can be missed](#what-five-check-bits-can-miss).
 - `readdress` accepts exactly the bytes that `read` does, with an address from 0 to 16,383. It changes no bit but the address's and the check's, and `read` then returns the same command with the new address. Otherwise the bytes are unchanged, and it fails with the first reason that applies. So bytes that `read` refused are still refused afterwards, for the same reason.
 - A view's `get`, `set`, `seal` and `is_intact`, and `begin`, `kind_of`, `write`, `read` and `readdress`, never allocate, and never panic on a six-byte frame. Adding a field never panics, and nor do `kind_of`, `read` and `readdress` on bytes of any size.

@@ -191,6 +191,21 @@ test "a turnout is refused for its first value that doesn't fit" {
   )
 }
 
+test "a refused stop leaves the running command, and one with speed 0 and ramp 0 replaces it" {
+  stop = ThrottleCommand { address: 4472, speed: 0, ramp: 0, emergency_stop: true }
+  expect_refused(
+    :throttle(ThrottleCommand { ..stop, speed: 600 }),
+    :speed(600),
+    "throttle speed 600.000 is outside -512.000 to 511.750",
+  )
+
+  var frame = [u8(0x14), 0x5e, 0x3d, 0xac, 0x19, 0x82]
+  expect write(edit frame, :throttle(ThrottleCommand { ..stop, speed: 600 })) fails :speed(600)
+  expect read(frame) == :throttle(ThrottleCommand { ..reversing, speed: -37.25 })
+  write(edit frame, :throttle(stop))
+  expect frame == [0x14, 0x5e, 0x00, 0x00, 0x00, 0x38]
+}
+
 test "a whole command reads back at its nearest steps" {
   expect read([0x14, 0x5e, 0x3d, 0xac, 0x19, 0x82])
     == :throttle(ThrottleCommand { ..reversing, speed: -37.25 })

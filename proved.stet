@@ -214,6 +214,19 @@ spec fn rounds_to(sent: Command, received: Command) -> Bool {
 
 spec fn nearest(units: Int, step: Int) -> Int { railbits.rounded(units, step) * step }
 
+// An emergency stop with speed 0 and ramp 0 is accepted for every valid address, and reads back,
+// whatever command the frame held before.
+pub fn stop_reads_back(edit frame: [u8], address: Int) -> Bool {
+  require frame.size == frame_size, 0 <= address <= 16_383
+
+  claim result
+
+  stop = commands.ThrottleCommand { address, speed: 0, ramp: 0, emergency_stop: true }
+  commands.write(edit frame, :throttle(stop)) catch _ { return false }
+  received = commands.read(frame) catch _ { return false }
+  received == :throttle(stop)
+}
+
 // Like `kind_of`, `read` takes bytes of any size and contents.
 pub fn read_never_panics(bytes: [u8]) {
   _ = commands.read(bytes) catch _ {}
