@@ -122,6 +122,13 @@ Bits are neighbors by their numbers, so send each byte's top bit first. If your 
 A check can't tell that a whole frame was lost, repeated or forged. And sealing hides any damage that's already there, so ask `is_intact` before you change a frame that you received through a view. `readdress` asks for you.
 
 ## Speed
+**Every time in this README is for native code,** as a plain `stet build` makes it. Built as a script, with `stet build --js`, whole commands take about 10 to 20 times as long, and a view's reads and writes about 100 times:
+
+| | Native code | A script, on Node |
+|-|-|-|
+| Ten million whole commands, written and read back | under 2 s | 20 to 30 s |
+| 100 million reads and writes of a scaled field | under half a second | 10 to 40 s |
+
 A set or a get takes a few nanoseconds. The compiler works out a field's masks and rounding when it builds a constant view, and before the loop for a view that's made at run time. So in a hot loop, name each view, as in `drive.speed`. A loop over a list of views works them out at every call, and takes two to four times as long.
 
 A scaled field rounds by multiplying if its step is at most 2^18 of its Decimal's smallest units, and its whole range at most 2^30. A larger one divides, which is slower and gives the same answers.
@@ -168,7 +175,7 @@ Only tested:
 - How a command prints, the errors' messages, and which `LayoutError` a field gets if it has several faults.
 - The values in the demo's three commands, and how its reader describes a command that `read` accepts.
 - That the optimized program agrees with the proofs. test/ties.sh tries every width and step that rounds by multiplying, at the ties at each end of the field and around zero.
-- The speed. test/volume.sh allows 20 s for 200 million reads and writes, and test/whole.sh as long for ten million whole commands and ten million changes of address.
+- The speed, in native code only. test/volume.sh allows 20 s for 200 million reads and writes, and test/whole.sh as long for ten million whole commands and ten million changes of address.
 
 Checked at run time: that a frame is six bytes, wherever your program doesn't prove it.
 
