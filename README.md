@@ -170,7 +170,7 @@ Where the proofs stop:
 
 Only tested:
 - Where each of the commands' fields lies, and its sign and step, against frames and ranges that were worked out by hand.
-- That the commands' check has pattern 5 and start 31, that all three `check` views are the same, and which damage it misses.
+- That the commands' check has pattern 5 and start 31, that all three `check` views are the same, which damage it misses, and how often a forgotten seal passes.
 - That spare bits which are set don't change the command that's read.
 - How a command prints, the errors' messages, and which `LayoutError` a field gets if it has several faults.
 - The values in the demo's three commands, and how its reader describes a command that `read` accepts.
