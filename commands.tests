@@ -481,3 +481,67 @@ test "a new address changes only the address's bits and the check's" (noise: Fra
     :turnout(values) => :turnout(TurnoutCommand { ..values, address })
   }
 }
+
+test "a view doesn't look at the kind, so a throttle's speed changes a signal's lamps" {
+  at_red = SignalCommand { address: 12, red: true, speed_limit: 0, brightness: 0 }
+  var frame = written(:signal(at_red))
+  expect frame == [0x20, 0x03, 0x20, 0x00, 0x00, 0x19]
+  throttle.speed.set(edit frame, 128)
+  expect frame == [0x20, 0x03, 0x08, 0x00, 0x00, 0x19]
+  expect read(frame) fails :damaged
+  throttle.check.seal(edit frame)
+  expect frame == [0x20, 0x03, 0x08, 0x00, 0x00, 0x1b]
+  expect read(frame) == :signal(SignalCommand { ..at_red, red: false, green: true })
+}
+
+test "a speed limit near 0 rounds like any other field" {
+  dark = SignalCommand { address: 12, yellow: true, speed_limit: 0, brightness: 0 }
+  var frame = written(:signal(SignalCommand { ..dark, speed_limit: each(Kmh(2), -2) }))
+  expect frame == [0x20, 0x03, 0x10, 0x00, 0x00, 0x06] and read(frame) == :signal(dark)
+
+  write(edit frame, :signal(SignalCommand { ..dark, speed_limit: 2.5 }))
+  expect frame == [0x20, 0x03, 0x10, 0x10, 0x00, 0x0a]
+  expect read(frame) == :signal(SignalCommand { ..dark, speed_limit: 5 })
+
+  expect write(edit frame, :signal(SignalCommand { ..dark, speed_limit: -2.5 })) fails refusal
+    and "{refusal}" == "signal speed_limit -2.500 is outside 0.000 to 315.000"
+  expect frame == [0x20, 0x03, 0x10, 0x10, 0x00, 0x0a]
+}
+
+test "a signal may have every lamp on, and its highest values" {
+  command = Command.signal(SignalCommand {
+    address: 1,
+    red: true,
+    yellow: true,
+    green: true,
+    flashing: true,
+    speed_limit: 315,
+    brightness: 63.5,
+  })
+
+  frame = written(command)
+  expect frame == [0x20, 0x00, 0x7f, 0xf7, 0xf0, 0x15] and read(frame) == command
+}
+
+test "sealing hides damage that's already there" {
+  var frame: Frame = [0x14, 0x5e, 0x1d, 0xac, 0x19, 0x82]
+  expect read(frame) fails :damaged
+  throttle.check.seal(edit frame)
+  expect frame == [0x14, 0x5e, 0x1d, 0xac, 0x19, 0x8b]
+  expect read(frame) == :throttle(ThrottleCommand { ..reversing, speed: 474.75 })
+}
+
+test "a view's refusal leaves the fields that were set before it" {
+  var frame = [u8(0xff); frame_size]
+  begin(edit frame, :throttle)
+  throttle.address.set(edit frame, 3)
+  throttle.speed.set(edit frame, 511.8)
+  expect frame == [0x10, 0x00, 0xdf, 0xfc, 0x00, 0x00]
+
+  expect throttle.ramp.set(edit frame, 200) fails refusal
+    and "{refusal}" == "the value doesn't fit the 10-bit field at bit 30"
+  expect throttle.speed.set(edit frame, 511.875) fails refusal
+    and "{refusal}" == "the value doesn't fit the 12-bit field at bit 18"
+  expect frame == [0x10, 0x00, 0xdf, 0xfc, 0x00, 0x00]
+  expect throttle.address.get(frame) == 3 and throttle.speed.get(frame) == 511.75
+}

@@ -142,6 +142,15 @@ test "the fields that a layout accepts all keep their values" (offers: List<(Int
   expect written.all(((field, value)) => field.get(frame) == value)
 }
 
+test "views from two layouts may overlap" {
+  var one = Layout(), another = Layout(), frame = [u8(0); frame_size]
+  first = one.add_int(0, 8, :unsigned)
+  second = another.add_int(4, 8, :unsigned)
+  first.set(edit frame, 255)
+  second.set(edit frame, 0)
+  expect frame == [0xf0, 0, 0, 0, 0, 0] and first.get(frame) == 240
+}
+
 test "a refusal says what was wrong" {
   expect "{DoesNotFit { position: 4, width: 10 }}"
     == "the value doesn't fit the 10-bit field at bit 4"
@@ -402,6 +411,21 @@ test "a check that overlaps a field doesn't count as the layout's one check" {
   _ = layout.add_flag(15)
   expect layout.add_check(0, 16, 0xffff, 0xffff) fails :overlap(15)
   expect layout.add_check(16, 16, 0xffff, 0xffff) succeeds
+}
+
+test "a field with several faults is refused for the first" {
+  var layout = Layout()
+  _ = layout.add_int(40, 4, :unsigned)
+  sign = each(Sign.all)
+  expect layout.add_int(99, 0, sign) fails :no_bits
+  expect layout.add_int(42, 8, sign) fails :outside_frame
+  expect layout.add_scaled(40, 4, sign, Volts(0)) fails :overlap(40)
+
+  _ = layout.add_check(0, 5, 5, 31)
+  expect layout.add_check(44, 17, 4, -1) fails :check_too_wide
+  expect layout.add_check(44, 5, 32, 32) fails :pattern_does_not_fit
+  expect layout.add_check(44, 5, 4, 32) fails :pattern_not_odd
+  expect layout.add_check(44, 5, 5, 32) fails :start_does_not_fit
 }
 
 // Returns the frame's digits once it's sealed.
