@@ -1,0 +1,63 @@
+// The two ways to round a quantity to a count of steps, which give the same answers. A small field
+// multiplies, which is faster, and any other divides.
+part of railbits
+
+// Whether `round_small` is exact, as it is if the step is at most 2^18 units and the field's whole
+// range is at most 2^30.
+inline fn IntField.is_small(self, step: Int) -> Bool {
+  step <= (1 << 30) >> hoistable(max(@width, 12))
+}
+
+// Rounds with one multiplication. It returns the count of steps in a word's top bits, in two's
+// complement, with a fraction of a step below it.
+//
+// All but the last line's product and sum depends only on the field, so the compiler works it out
+// for a constant one, and moves it out of a caller's loop for another.
+inline fn IntField.round_small(self, units: Int, step: Int) -> u64 fails DoesNotFit {
+  require step > 0, @is_small(step)
+
+  claim succeeds == @holds(rounded(units, step))
+  claim if succeeds { top_number(result, @width, @sign) == rounded(units, step) }
+
+  range = step << hoistable(@width)
+  lowest = if @sign is :signed { -(range >> 1) } else { 0 }
+  highest = lowest + range - step
+
+  // A value that's less than half a step past an end rounds back to it.
+  slack = (step - 1) >> 1
+  if units < lowest - slack or units > highest + slack { fail @refusal() }
+
+  // The whole range maps to the whole word, so a unit is worth 2^64 / range. This is always a
+  // little more, by less than 2^(14 - width) + 1, which sends ties away from zero. Over the whole
+  // range that adds up to less than half a unit's worth, so it can't change how any other value
+  // rounds.
+  per_unit = ((reciprocal(step) << 12) >> hoistable(@width - 1)) + 1
+  half_step = u64(1 << 63) >> hoistable(@width)
+  proof multiplying_rounds(self, step, units, per_unit)
+  u64.wrap(units) *% per_unit +% half_step
+}
+
+// Returns a whole number that's more than 2^51 / step, by less than 2. It divides floats, since the
+// compiler won't move an integer division out of a loop, and that takes several times as long.
+// Adding 2^52 rounds a float to a whole number, and leaves that in its low 52 bits.
+// `reciprocal_is_close` proves that bound for every step up to 2^18.
+inline fn reciprocal(step: Int) -> u64 {
+  require step > 0
+
+  (F64(1 << 51) / F64(step) + F64((1 << 52) + 1)).bits() & ((1 << 52) - 1)
+}
+
+// Works on the magnitude, so that one unsigned division serves both signs. A u64 has room for any
+// magnitude and half a step more. The wraps only negate, and lose nothing, even for the lowest Int.
+inline fn nearest_steps(units: Int, step: Int) -> Int {
+  require step > 0
+
+  claim result == rounded(units, step)
+  claim -step <= 2 * (result * step - units) <= step
+
+  magnitude = if units < 0 { u64(0) -% u64.wrap(units) } else { u64.wrap(units) }
+  count = (magnitude + u64(step / 2)) / u64(step)
+  prove Int(magnitude) == max(units, -units)
+  prove Int(count) == Int(magnitude) / step + Int(2 * (Int(magnitude) % step) >= step)
+  Int.wrap(if units < 0 { u64(0) -% count } else { count })
+}
