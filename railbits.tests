@@ -286,7 +286,7 @@ test "ties at a field's ends, for the largest steps that are multiplied and the 
   step = max(limit + each(-1, 0, 1), 1)
   var layout = Layout()
   field = layout.add_scaled(7, width, each(Sign.all), Volts.units(step))
-  expect field.steps.is_small(step) == (step <= limit)
+  expect is_small(field.steps, step) == (step <= limit)
   (lowest, highest) = plain_range(field.steps)
   for count in [lowest, 0, highest] { expect_plain_ties(field, [0x5a; frame_size], count) }
 }

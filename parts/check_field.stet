@@ -48,7 +48,7 @@ inline fn CheckField.crc(self, frame: [u8]) -> u64 {
   claim result >> (64 - @bits.width) == @number_before(frame, 48)
 
   proof own_bits_are_skipped(self, frame, @bits.position + @bits.width)
-  var word = @bits.at_top(@start) ^ @bits.cut_from(u64.wrap(load(frame)))
+  var word = @at_top(@start) ^ cut_out(@bits, u64.wrap(load(frame)))
   for n in 0..frame_bits - @bits.width {
     invariant word == @word_after(frame, n)
 
@@ -61,14 +61,14 @@ inline fn CheckField.crc(self, frame: [u8]) -> u64 {
 }
 
 inline fn CheckField.shift(self, word: u64) -> u64 {
-  (word <<% 1) ^ (if word >> 63 == 1 { @bits.at_top(@pattern) } else { 0 })
+  (word <<% 1) ^ (if word >> 63 == 1 { @at_top(@pattern) } else { 0 })
 }
 
-// Moves a number of the field's width to a word's top bits.
-inline fn IntField.at_top(self, number: Int) -> u64 { u64.wrap(number) <<% (64 - @width) }
+// Moves a number of the check's width to a word's top bits.
+inline fn CheckField.at_top(self, number: Int) -> u64 { u64.wrap(number) <<% (64 - @bits.width) }
 
-// Drops the field's bits from a word whose top 48 bits stand for a frame, and closes the gap.
-inline fn IntField.cut_from(self, word: u64) -> u64 {
-  later = u64.max_value() >> @position
-  (word & ~later) | ((word <<% @width) & later)
+// Drops a field's bits from a word whose top 48 bits stand for a frame, and closes the gap.
+inline fn cut_out(field: IntField, word: u64) -> u64 {
+  later = u64.max_value() >> field.position
+  (word & ~later) | ((word <<% field.width) & later)
 }

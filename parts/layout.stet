@@ -91,7 +91,7 @@ pub fn Layout.add_scaled<Q: Decimal>(
 
   steps = @check_room(position, width, sign)
   if step.units <= 0 { fail :step_not_positive }
-  if not steps.can_scale_by(step.units) { fail :step_too_large }
+  if not can_scale(steps, step.units) { fail :step_too_large }
   @occupy(steps)
   ScaledField { steps, step }
 }
@@ -157,12 +157,12 @@ fn Layout.check_room(self, position: Int, width: Int, sign: Sign) -> IntField fa
   if width < 1 { fail :no_bits }
   if position < 0 or position > frame_bits - width { fail :outside_frame }
   field = IntField { position, width, sign }
-  clash = @taken & field.footprint()
+  clash = @taken & footprint(field)
   if clash != 0 { fail :overlap(clash.trailing_zeros()) }
   field
 }
 
-fn Layout.occupy(edit self, field: IntField) { @taken |= field.footprint() }
+fn Layout.occupy(edit self, field: IntField) { @taken |= footprint(field) }
 
 // The field's bits as a layout records them, where bit n of the frame is worth 2^n.
-fn IntField.footprint(self) -> u64 { u64(@mask()) << @position }
+fn footprint(field: IntField) -> u64 { u64(field.mask()) << field.position }

@@ -4,8 +4,8 @@ part of railbits
 
 // Whether `round_small` is exact, as it is if the step is at most 2^18 units and the field's whole
 // range is at most 2^30.
-inline fn IntField.is_small(self, step: Int) -> Bool {
-  step <= (1 << 30) >> hoistable(max(@width, 12))
+inline fn is_small(field: IntField, step: Int) -> Bool {
+  step <= (1 << 30) >> hoistable(max(field.width, 12))
 }
 
 // Rounds with one multiplication. It returns the count of steps in a word's top bits, in two's
@@ -13,27 +13,29 @@ inline fn IntField.is_small(self, step: Int) -> Bool {
 //
 // All but the last line's product and sum depends only on the field, so the compiler works it out
 // for a constant one, and moves it out of a caller's loop for another.
-inline fn IntField.round_small(self, units: Int, step: Int) -> u64 fails DoesNotFit {
-  require step > 0, @is_small(step)
+inline fn round_small(field: IntField, units: Int, step: Int) -> u64 fails DoesNotFit {
+  require step > 0, is_small(field, step)
 
-  claim succeeds == @holds(rounded(units, step))
-  claim if succeeds { top_number(result, @width, @sign) == rounded(units, step) }
+  claim succeeds == field.holds(rounded(units, step))
+  claim if succeeds {
+    top_number(result, field.width, field.sign) == rounded(units, step)
+  }
 
-  range = step << hoistable(@width)
-  lowest = if @sign is :signed { -(range >> 1) } else { 0 }
+  range = step << hoistable(field.width)
+  lowest = if field.sign is :signed { -(range >> 1) } else { 0 }
   highest = lowest + range - step
 
   // A value that's less than half a step past an end rounds back to it.
   slack = (step - 1) >> 1
-  if units < lowest - slack or units > highest + slack { fail @refusal() }
+  if units < lowest - slack or units > highest + slack { fail field.refusal() }
 
   // The whole range maps to the whole word, so a unit is worth 2^64 / range. This is always a
   // little more, by less than 2^(14 - width) + 1, which sends ties away from zero. Over the whole
   // range that adds up to less than half a unit's worth, so it can't change how any other value
   // rounds.
-  per_unit = ((reciprocal(step) << 12) >> hoistable(@width - 1)) + 1
-  half_step = u64(1 << 63) >> hoistable(@width)
-  proof multiplying_rounds(self, step, units, per_unit)
+  per_unit = ((reciprocal(step) << 12) >> hoistable(field.width - 1)) + 1
+  half_step = u64(1 << 63) >> hoistable(field.width)
+  proof multiplying_rounds(field, step, units, per_unit)
   u64.wrap(units) *% per_unit +% half_step
 }
 

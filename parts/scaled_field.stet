@@ -5,9 +5,9 @@ part of railbits
 // the plain count that's stored.
 //
 // Generic code is proved again for each of its callers' types, so the arithmetic that's hard to
-// prove is in IntField's private methods, which take the step as a count of units.
+// prove is in plain functions, which take the step as a count of units.
 pub type ScaledField<Q: Decimal> { pub readonly steps: IntField, pub readonly step: Q }
-  where step.units > 0, steps.can_scale_by(step.units)
+  where step.units > 0, can_scale(steps, step.units)
 
 // The lowest value that the field holds.
 pub inline fn ScaledField.min(self) -> Q {
@@ -29,7 +29,7 @@ pub inline fn ScaledField.get(self, frame: [u8]) -> Q {
   claim never allocates
   claim result.units == @steps.value_in(frame) * @step.units
 
-  Q.units(@steps.get_times(frame, @step.units))
+  Q.units(units_in(@steps, frame, @step.units))
 }
 
 // Rounds the value to the nearest step, with ties going away from zero, and stores that. It fails,
@@ -52,8 +52,8 @@ pub inline fn ScaledField.set(self, edit frame: [u8], value: Q) fails DoesNotFit
     -@step.units <= 2 * (@steps.value_in(frame) * @step.units - value.units) <= @step.units
   }
 
-  if @steps.is_small(@step.units) {
-    word = @steps.round_small(value.units, @step.units)
+  if is_small(@steps, @step.units) {
+    word = round_small(@steps, value.units, @step.units)
     proof placing_keeps_top(@steps, word)
     @steps.put(edit frame, word >> @steps.position)
   } else {
@@ -61,20 +61,22 @@ pub inline fn ScaledField.set(self, edit frame: [u8], value: Q) fails DoesNotFit
   }
 }
 
-inline fn IntField.get_times(self, frame: [u8], step: Int) -> Int {
-  require frame.size == frame_size, step > 0, @can_scale_by(step)
+// Returns the quantity that the frame holds, in its Decimal's smallest units.
+inline fn units_in(steps: IntField, frame: [u8], step: Int) -> Int {
+  require frame.size == frame_size, step > 0, can_scale(steps, step)
 
-  count = @get(frame)
+  count = steps.get(frame)
 
-  // The product fits, since it lies between the two that `can_scale_by` tried.
+  // The product fits, since it lies between the two that `can_scale` tried.
   proof {
-    mul_monotonic(@min(), count, step)
-    mul_monotonic(count, @max(), step)
+    mul_monotonic(steps.min(), count, step)
+    mul_monotonic(count, steps.max(), step)
   }
 
   count * step
 }
 
-fn IntField.can_scale_by(self, step: Int) -> Bool {
-  @min().checked_mul(step) is not none and @max().checked_mul(step) is not none
+// Whether every count that the field holds can be multiplied by the step.
+fn can_scale(steps: IntField, step: Int) -> Bool {
+  steps.min().checked_mul(step) is not none and steps.max().checked_mul(step) is not none
 }

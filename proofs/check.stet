@@ -21,13 +21,13 @@ spec fn CheckField.word_after(self, frame: [u8], n: Int) -> u64 {
   require frame.size == frame_size, 0 <= n <= frame_bits - @bits.width
 
   (@number_before(frame, @bits.nth_outside(n)) <<% (64 - @bits.width))
-    ^ (@bits.cut_from(word_of(frame)) <<% n)
+    ^ (cut_out(@bits, word_of(frame)) <<% n)
 }
 
 proof fn cutting_keeps_bit(field: IntField, word: u64, n: Int) {
   require 0 <= n < frame_bits - field.width
 
-  claim bit_of(field.cut_from(word) <<% n, 0) == bit_of(word, field.nth_outside(n)) by bits
+  claim bit_of(cut_out(field, word) <<% n, 0) == bit_of(word, field.nth_outside(n)) by bits
 }
 
 proof fn shift_takes_top_bit(check: CheckField, number: u64, rest: u64) {
@@ -44,7 +44,7 @@ proof fn shift_takes_next_bit(check: CheckField, frame: [u8], n: Int) {
   claim check.shift(check.word_after(frame, n)) == check.word_after(frame, n + 1)
 
   spec bit = check.bits.nth_outside(n)
-  spec others = check.bits.cut_from(word_of(frame))
+  spec others = cut_out(check.bits, word_of(frame))
   prove check.number_before(frame, check.bits.nth_outside(n + 1))
       == check.next_number(check.number_before(frame, bit), bit_at(frame, bit) == 1) by {
     own_bits_are_skipped(check, frame, check.bits.position + check.bits.width)
@@ -59,7 +59,7 @@ proof fn shift_takes_next_bit(check: CheckField, frame: [u8], n: Int) {
 proof fn nothing_is_left(field: IntField, word: u64) {
   require word & 0xffff == 0
 
-  claim field.cut_from(word) <<% (frame_bits - field.width) == 0 by bits
+  claim cut_out(field, word) <<% (frame_bits - field.width) == 0 by bits
 }
 
 proof fn last_word_holds_check(check: CheckField, frame: [u8]) {
