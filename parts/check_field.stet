@@ -53,14 +53,15 @@ inline fn CheckField.crc(self, frame: [u8]) -> u64 {
     invariant word == @word_after(frame, n)
 
     proof shift_takes_next_bit(self, frame, n)
-    word = @shift(word)
+    word = @next_word(word)
   }
 
   proof last_word_holds_check(self, frame)
   word
 }
 
-inline fn CheckField.shift(self, word: u64) -> u64 {
+// Takes one bit into the check: shifts the word, and applies the pattern if its top bit was set.
+inline fn CheckField.next_word(self, word: u64) -> u64 {
   (word <<% 1) ^ (if word >> 63 == 1 { @at_top(@pattern) } else { 0 })
 }
 

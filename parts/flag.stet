@@ -10,7 +10,7 @@ pub inline fn Flag.get(self, frame: [u8]) -> Bool {
   claim never allocates
   claim result == (bit_at(frame, @bit.position) == 1)
 
-  (frame[@byte()] >> @shift()) & 1 != 0
+  (frame[@byte()] >> @bits_after()) & 1 != 0
 }
 
 // Both values fit, so this can't fail.
@@ -21,10 +21,10 @@ pub inline fn Flag.set(self, edit frame: [u8], is_on: Bool) {
   claim (bit_at(frame, @bit.position) == 1) == is_on
   claim @bit.others_are_unchanged(old frame, frame)
 
-  frame[@byte()] = (frame[@byte()] & ~(u8(1) << @shift())) | (u8(Int(is_on)) << @shift())
+  frame[@byte()] = (frame[@byte()] & ~(u8(1) << @bits_after())) | (u8(Int(is_on)) << @bits_after())
 }
 
 inline fn Flag.byte(self) -> Int { @bit.position >> 3 }
 
 // How many of its byte's bits come after the flag.
-inline fn Flag.shift(self) -> Int { 7 - (@bit.position & 7) }
+inline fn Flag.bits_after(self) -> Int { 7 - (@bit.position & 7) }

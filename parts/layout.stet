@@ -57,7 +57,7 @@ pub fn Layout.add_int(edit self, position: Int, width: Int, sign: Sign) -> IntFi
   claim @has_check == old @has_check
   claim if fails LayoutError(error) { (old self).explains(error, position, width) }
 
-  field = @check_room(position, width, sign)
+  field = @vacant_field(position, width, sign)
   @occupy(field)
   field
 }
@@ -89,7 +89,7 @@ pub fn Layout.add_scaled<Q: Decimal>(
     }
   }
 
-  steps = @check_room(position, width, sign)
+  steps = @vacant_field(position, width, sign)
   if step.units <= 0 { fail :step_not_positive }
   if not can_scale(steps, step.units) { fail :step_too_large }
   @occupy(steps)
@@ -153,7 +153,8 @@ pub fn Layout.add_check(
   CheckField { bits, pattern, start }
 }
 
-fn Layout.check_room(self, position: Int, width: Int, sign: Sign) -> IntField fails LayoutError {
+// Returns the field at that place, if it lies in the frame and its bits are free. It takes no bits.
+fn Layout.vacant_field(self, position: Int, width: Int, sign: Sign) -> IntField fails LayoutError {
   if width < 1 { fail :no_bits }
   if position < 0 or position > frame_bits - width { fail :outside_frame }
   field = IntField { position, width, sign }
@@ -164,5 +165,7 @@ fn Layout.check_room(self, position: Int, width: Int, sign: Sign) -> IntField fa
 
 fn Layout.occupy(edit self, field: IntField) { @taken |= footprint(field) }
 
-// The field's bits as a layout records them, where bit n of the frame is worth 2^n.
+// The field's bits as a layout records them. The words that stand for a frame number their bits
+// from the top, to match the order of its bytes. This one is only a set of bit numbers, so bit n is
+// worth 2^n, and `trailing_zeros` gives the first bit of an overlap with no conversion.
 fn footprint(field: IntField) -> u64 { u64(field.mask()) << field.position }

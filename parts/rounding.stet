@@ -2,10 +2,19 @@
 // multiplies, which is faster, and any other divides.
 part of railbits
 
-// Whether `round_small` is exact, as it is if the step is at most 2^18 units and the field's whole
-// range is at most 2^30.
+// A field is small if its step is at most 2^18 of its Decimal's smallest units, and its whole range
+// is at most 2^30. Within those limits, the error of `round_small` can't change an answer.
+const small_step_bits = 18
+const small_range_bits = 30
+
+// `reciprocal` divides 2^51, so that its answer fits a float's low 52 bits even for a step of 1.
+const reciprocal_bits = 51
+
+// One comparison tests both limits. The range is the step times 2^width, so a wide field reaches
+// the range's limit first, and a narrower one counts as just wide enough to reach both at once.
 inline fn is_small(field: IntField, step: Int) -> Bool {
-  step <= (1 << 30) >> hoistable(max(field.width, 12))
+  width = max(field.width, small_range_bits - small_step_bits)
+  step <= (1 << small_range_bits) >> hoistable(width)
 }
 
 // Rounds with one multiplication. It returns the count of steps in a word's top bits, in two's
@@ -32,8 +41,9 @@ inline fn round_small(field: IntField, units: Int, step: Int) -> u64 fails DoesN
   // The whole range maps to the whole word, so a unit is worth 2^64 / range. This is always a
   // little more, by less than 2^(14 - width) + 1, which sends ties away from zero. Over the whole
   // range that adds up to less than half a unit's worth, so it can't change how any other value
-  // rounds.
-  per_unit = ((reciprocal(step) << 12) >> hoistable(field.width - 1)) + 1
+  // rounds. 2^64 / step wouldn't fit a word if the step is 1, so it starts from 2^63 / step, and
+  // divides that by half the count of steps.
+  per_unit = ((reciprocal(step) << (63 - reciprocal_bits)) >> hoistable(field.width - 1)) + 1
   half_step = u64(1 << 63) >> hoistable(field.width)
   proof multiplying_rounds(field, step, units, per_unit)
   u64.wrap(units) *% per_unit +% half_step
@@ -46,11 +56,14 @@ inline fn round_small(field: IntField, units: Int, step: Int) -> u64 fails DoesN
 inline fn reciprocal(step: Int) -> u64 {
   require step > 0
 
-  (F64(1 << 51) / F64(step) + F64((1 << 52) + 1)).bits() & ((1 << 52) - 1)
+  (F64(1 << reciprocal_bits) / F64(step) + F64((1 << 52) + 1)).bits() & ((1 << 52) - 1)
 }
 
-// Works on the magnitude, so that one unsigned division serves both signs. A u64 has room for any
-// magnitude and half a step more. The wraps only negate, and lose nothing, even for the lowest Int.
+// Rounds with one division, for a field that isn't small, and returns the count of steps.
+//
+// It works on the magnitude, so that one unsigned division serves both signs. A u64 has room for
+// any magnitude and half a step more. The wraps only negate, and lose nothing, even for the lowest
+// Int.
 inline fn nearest_steps(units: Int, step: Int) -> Int {
   require step > 0
 

@@ -33,7 +33,7 @@ proof fn cutting_keeps_bit(field: IntField, word: u64, n: Int) {
 proof fn shift_takes_top_bit(check: CheckField, number: u64, rest: u64) {
   require number >> check.bits.width == 0
 
-  claim check.shift((number <<% (64 - check.bits.width)) ^ rest)
+  claim check.next_word((number <<% (64 - check.bits.width)) ^ rest)
     == (check.next_number(number, bit_of(rest, 0) == 1) <<% (64 - check.bits.width))
       ^ (rest <<% 1) by bits
 }
@@ -41,7 +41,7 @@ proof fn shift_takes_top_bit(check: CheckField, number: u64, rest: u64) {
 proof fn shift_takes_next_bit(check: CheckField, frame: [u8], n: Int) {
   require frame.size == frame_size, 0 <= n < frame_bits - check.bits.width
 
-  claim check.shift(check.word_after(frame, n)) == check.word_after(frame, n + 1)
+  claim check.next_word(check.word_after(frame, n)) == check.word_after(frame, n + 1)
 
   spec bit = check.bits.nth_outside(n)
   spec others = cut_out(check.bits, word_of(frame))

@@ -1,4 +1,5 @@
-// Shows that `round_small`, which multiplies, picks the step that `rounded` does.
+// Shows that `round_small`, which multiplies, picks the step that `rounded` does. The limits and
+// shifts are spelled out here, so that a slip in one of its constants can't change the proof too.
 part of railbits
 
 // The prover doesn't follow a number through a float's bits. But only 2^18 steps are ever given to
