@@ -127,9 +127,16 @@ pub const throttle: Throttle = describe_throttle()
 pub const signal: Signal = describe_signal()
 pub const turnout: Turnout = describe_turnout()
 
-// Every kind has the same address and check, so they can be used without knowing a frame's kind.
-const command_address: IntField = throttle.address
-const command_check: CheckField = throttle.check
+// Every kind has the same address and check, so the code and its claims use these two wherever a
+// frame may be of any kind.
+internal const command_address: IntField = throttle.address
+internal const command_check: CheckField = throttle.check
+
+claim every view in [throttle.address, signal.address, turnout.address] {
+  identical(view, command_address)
+}
+
+claim every view in [throttle.check, signal.check, turnout.check] { identical(view, command_check) }
 
 const kind_width = 4
 
@@ -215,7 +222,7 @@ pub fn write(edit frame: [u8], command: Command) fails WriteError {
   claim succeeds == (command.first_misfit() is none)
   claim if fails WriteError(error) { command.first_misfit() == error and frame == old frame }
   claim if succeeds { command.is_packed_in(frame) }
-  claim if succeeds { throttle.check.is_right_in(frame) }
+  claim if succeeds { command_check.is_right_in(frame) }
 
   // The frame isn't touched until every value has been accepted.
   var draft = [u8(0); frame_size]
@@ -274,15 +281,8 @@ inline fn TurnoutCommand.pack(self, edit frame: [u8; frame_size]) fails WriteErr
 // Returns the command that the bytes hold. Spare bits only count toward the check.
 pub fn read(bytes: [u8]) -> Command fails ReadError {
   claim never allocates
-  claim succeeds
-    == (bytes.size == 6 and throttle.check.is_right_in(bytes) and kind_in(bytes) is not none)
-  claim if fails ReadError(error) {
-    match error {
-      :wrong_size => bytes.size != 6
-      :damaged => bytes.size == 6 and not throttle.check.is_right_in(bytes)
-      :unknown_kind => bytes.size == 6 and throttle.check.is_right_in(bytes)
-    }
-  }
+  claim succeeds == (first_fault(bytes) is none)
+  claim if fails ReadError(error) { first_fault(bytes) == error }
 
   match checked_kind(bytes) {
     :throttle => :throttle(ThrottleCommand {
@@ -314,26 +314,21 @@ pub fn read(bytes: [u8]) -> Command fails ReadError {
 // Gives the command that the bytes hold a new address, and seals it again. It refuses what `read`
 // does, and then an address that `write` would, and a refusal changes nothing.
 pub fn readdress(edit bytes: [u8], address: Int) fails ReadError | WriteError {
-  spec is_sealed = (old bytes).size == 6 and throttle.check.is_right_in(old bytes)
-  spec old_kind = kind_in(old bytes)
+  spec fault = first_fault(old bytes)
 
   claim never allocates
-  claim succeeds == (is_sealed and old_kind is not none and 0 <= address <= 16_383)
+  claim succeeds == (fault is none and 0 <= address <= 16_383)
   claim if fails { bytes == old bytes }
-  claim if fails ReadError(error) {
-    match error {
-      :wrong_size => (old bytes).size != 6
-      :damaged => (old bytes).size == 6 and not is_sealed
-      :unknown_kind => is_sealed and old_kind is none
-    }
-  }
-
+  claim if fails ReadError(error) { fault == error }
   claim if fails WriteError(error) {
-    is_sealed and error is :address(named, value) and old_kind == named and value == address
+    fault is none
+      and error is :address(named, value)
+      and kind_in(old bytes) == named
+      and value == address
   }
 
-  claim if succeeds { throttle.address.value_in(bytes) == address }
-  claim if succeeds { throttle.check.is_right_in(bytes) }
+  claim if succeeds { command_address.value_in(bytes) == address }
+  claim if succeeds { command_check.is_right_in(bytes) }
   claim if succeeds {
     every bit in 0..43 {
       4 <= bit < 18 or bit_at(bytes, bit) == bit_at(old bytes, bit)
@@ -364,6 +359,14 @@ pub spec fn kind_in(bytes: [u8]) -> Kind? {
     (0, 0, 1, 1) => :turnout
     else => none
   }
+}
+
+// The first reason that some bytes aren't a command, or none if they are one.
+pub spec fn first_fault(bytes: [u8]) -> ReadError? {
+  if bytes.size != 6 { return :wrong_size }
+  if not command_check.is_right_in(bytes) { return :damaged }
+  if kind_in(bytes) is none { return :unknown_kind }
+  none
 }
 
 // The first value, in bit order, that doesn't round to one that its field holds. This and

@@ -174,8 +174,8 @@ pub fn burst_is_refused(sent: [u8], received: [u8], first: Int) -> Bool {
 
   _ = commands.read(sent) catch _ { return true }
   proof {
-    if commands.throttle.check.is_right_in(received) {
-      railbits.short_run_is_fixed(commands.throttle.check, sent, received, first)
+    if commands.command_check.is_right_in(received) {
+      railbits.short_run_is_fixed(commands.command_check, sent, received, first)
     }
   }
 
