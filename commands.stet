@@ -62,21 +62,24 @@ WriteError is Shown {
   fn text(self) -> Text {
     match self {
       :address(kind, value) => {
-        field = command_address
-        "{kind.name} address {value} is outside {field.min()} to {field.max()}"
+        out_of_range(kind, "address", value, command_address.min(), command_address.max())
       }
-      :speed(value) => out_of_range("throttle speed", value, throttle.speed)
-      :ramp(value) => out_of_range("throttle ramp", value, throttle.ramp)
-      :speed_limit(value) => out_of_range("signal speed_limit", value, signal.speed_limit)
-      :brightness(value) => out_of_range("signal brightness", value, signal.brightness)
-      :trim(value) => out_of_range("turnout trim", value, turnout.trim)
-      :travel(value) => out_of_range("turnout travel", value, turnout.travel)
+      :speed(value) => out_of_field(:throttle, "speed", value, throttle.speed)
+      :ramp(value) => out_of_field(:throttle, "ramp", value, throttle.ramp)
+      :speed_limit(value) => out_of_field(:signal, "speed_limit", value, signal.speed_limit)
+      :brightness(value) => out_of_field(:signal, "brightness", value, signal.brightness)
+      :trim(value) => out_of_field(:turnout, "trim", value, turnout.trim)
+      :travel(value) => out_of_field(:turnout, "travel", value, turnout.travel)
     }
   }
 }
 
-fn out_of_range<Q: Decimal>(name: Str, value: Q, field: ScaledField<Q>) -> Text {
-  "{name} {value} is outside {field.min()} to {field.max()}"
+fn out_of_field<Q: Decimal>(kind: Kind, name: Str, value: Q, field: ScaledField<Q>) -> Text {
+  out_of_range(kind, name, value, field.min(), field.max())
+}
+
+fn out_of_range<T: Shown>(kind: Kind, name: Str, value: T, lowest: T, highest: T) -> Text {
+  "{kind.name} {name} {value} is outside {lowest} to {highest}"
 }
 
 // Why some bytes aren't a command. They're refused with the first of these that applies.
