@@ -262,12 +262,13 @@ pub fn new_address_reads_back(edit bytes: [u8], address: Int) -> Bool {
 pub fn new_address_hides_no_damage(edit bytes: [u8], address: Int) -> Bool {
   claim result
 
-  before = refusal_of(bytes)
+  before = read_error_of(bytes)
   commands.readdress(edit bytes, address) catch _ {}
-  refusal_of(bytes) == before
+  read_error_of(bytes) == before
 }
 
-fn refusal_of(bytes: [u8]) -> commands.ReadError? {
+// What a real call of `read` fails with, or none if it succeeds.
+fn read_error_of(bytes: [u8]) -> commands.ReadError? {
   _ = commands.read(bytes) catch error { return error }
   none
 }

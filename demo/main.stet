@@ -8,7 +8,7 @@ fn send_train_to_siding(edit buffer: [u8; 3 * frame_size]) {
   // A receiver accepts every frame in the buffer.
   claim succeeds
   claim every i in 0..buffer.size / frame_size {
-    refusal_of(buffer[i * frame_size..(i + 1) * frame_size]) is none
+    commands.first_fault(buffer[i * frame_size..(i + 1) * frame_size]) is none
   }
 
   points = TurnoutCommand { address: 7, thrown: true, trim: -2.5, travel: 0 }
@@ -23,7 +23,7 @@ fn send_train_to_siding(edit buffer: [u8; 3 * frame_size]) {
 
 fn describe(frame: [u8]) -> Text {
   // Bytes that a receiver refuses get that refusal's message, and no values.
-  claim if refusal_of(frame) is some(refusal) { result == "{refusal}" }
+  claim if commands.first_fault(frame) is some(refusal) { result == "{refusal}" }
 
   command = commands.read(frame) catch refusal { return "{refusal}" }
   match command {
@@ -34,12 +34,6 @@ fn describe(frame: [u8]) -> Text {
       "turnout {points.address} is {route}, trimmed by {points.trim} degrees"
     }
   }
-}
-
-// Why a receiver would refuse these bytes, or none if they're a command. Only claims use this.
-fn refusal_of(bytes: [u8]) -> commands.ReadError? {
-  _ = commands.read(bytes) catch refusal { return refusal }
-  none
 }
 
 type Rpm = Decimal(2)
