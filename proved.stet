@@ -51,7 +51,7 @@ fn use_decimal<Q: Decimal>(request: Request, step: Q, value: Q) {
 
   _ = quantity_reads_back(field, edit frame, value)
   _ = ends_read_back(field, edit frame, is_lowest: true)
-  adding_never_panics(edit layout, request, step)
+  adding_never_panics(edit layout, Offer.scaled(request, step))
 }
 
 type Places0 = Decimal(0)

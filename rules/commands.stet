@@ -115,10 +115,11 @@ fn read_error_of(bytes: [u8]) -> commands.ReadError? {
   none
 }
 
-// Bytes that came from elsewhere may have any size and any contents.
-pub fn kind_of_never_panics(bytes: [u8]) { _ = commands.kind_of(bytes) }
+// Bytes that came from elsewhere may have any size and any contents, and be given any address.
+pub fn receiving_never_panics(edit bytes: [u8], address: Int) {
+  claim never panics
 
-// Like `kind_of`, `read` takes bytes of any size and contents.
-pub fn read_never_panics(bytes: [u8]) {
+  _ = commands.kind_of(bytes)
   _ = commands.read(bytes) catch _ {}
+  commands.readdress(edit bytes, address) catch _ {}
 }

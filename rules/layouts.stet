@@ -21,21 +21,20 @@ pub fn views_are_apart(
   early.position + early.width <= late.position or late.position + late.width <= early.position
 }
 
+pub type Offer<Q: Decimal> = int(Request) | scaled(Request, Q) | flag(Int) | check(CheckRequest)
+
+pub data CheckRequest { position: Int, width: Int, pattern: Int, start: Int }
+
 // Any field may be offered to any layout.
-pub fn adding_never_panics<Q: Decimal>(edit layout: Layout, request: Request, step: Q) {
+pub fn adding_never_panics<Q: Decimal>(edit layout: Layout, offer: Offer<Q>) {
   claim never panics
 
-  _ = layout.add_scaled(request.position, request.width, request.sign, step) catch _ {}
-  _ = layout.add_int(request.position, request.width, request.sign) catch _ {}
-  _ = layout.add_flag(request.position) catch _ {}
-}
-
-// So may any check.
-pub fn adding_a_check_never_panics(
-  edit layout: Layout,
-  request: Request,
-  pattern: Int,
-  start: Int,
-) {
-  _ = layout.add_check(request.position, request.width, pattern, start) catch _ {}
+  {
+    match offer {
+      :int(field) => _ = layout.add_int(field.position, field.width, field.sign)
+      :scaled(field, step) => _ = layout.add_scaled(field.position, field.width, field.sign, step)
+      :flag(position) => _ = layout.add_flag(position)
+      :check(field) => _ = layout.add_check(field.position, field.width, field.pattern, field.start)
+    }
+  } catch _ {}
 }
