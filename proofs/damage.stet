@@ -91,7 +91,7 @@ proof fn checks_end_alike(check: CheckField, a: [u8], b: [u8], count: Int) {
 }
 
 // Two intact frames can't differ in just one bit.
-internal proof fn one_bit_is_fixed(check: CheckField, a: [u8], b: [u8], bit: Int) {
+internal proof fn intact_frames_agree_in_bit(check: CheckField, a: [u8], b: [u8], bit: Int) {
   require a.size == 6, b.size == 6, check.is_right_in(a), check.is_right_in(b)
   require 0 <= bit < 48, agree_in(a, b, 0, bit), agree_in(a, b, bit + 1, 48)
 
@@ -136,7 +136,7 @@ proof fn bit_shows_in_low_bits(check: CheckField, number: u64, count: Int) {
 }
 
 // A run of bits, up to the check's width, can be worked out from as many of the number's low bits.
-proof fn low_bits_fix_run(check: CheckField, a: [u8], b: [u8], from: Int, to: Int) {
+proof fn low_bits_determine_run(check: CheckField, a: [u8], b: [u8], from: Int, to: Int) {
   require a.size == 6,
     b.size == 6,
     0 <= from <= to <= check.bits.position,
@@ -153,13 +153,13 @@ proof fn low_bits_fix_run(check: CheckField, a: [u8], b: [u8], from: Int, to: In
     spec x = check.number_before(a, to - 1)
     spec y = check.number_before(b, to - 1)
     step_moves_low_bits_up(check, x, y, bit_at(a, to - 1) == 1, bit_at(b, to - 1) == 1, to - from)
-    low_bits_fix_run(check, a, b, from, to - 1)
+    low_bits_determine_run(check, a, b, from, to - 1)
     bit_shows_in_low_bits(check, x, to - from)
   }
 }
 
 // If the check ends the frame, two intact frames can't differ just within a run of its width.
-internal proof fn short_run_is_fixed(check: CheckField, a: [u8], b: [u8], from: Int) {
+internal proof fn intact_frames_agree_in_run(check: CheckField, a: [u8], b: [u8], from: Int) {
   spec position = check.bits.position
   spec width = check.bits.width
 
@@ -184,7 +184,7 @@ internal proof fn short_run_is_fixed(check: CheckField, a: [u8], b: [u8], from: 
 
   // The numbers are equal where the run starts, too.
   shared_bits_keep_difference(check, a, b, 0, from)
-  low_bits_fix_run(check, a, b, from, to)
+  low_bits_determine_run(check, a, b, from, to)
   prove every bit in position..48 { bit_at(a, bit) == bit_at(b, bit) } by {
     right_check_has_bit(check, a, 47 - bit)
     right_check_has_bit(check, b, 47 - bit)

@@ -66,7 +66,7 @@ pub fn burst_is_refused(sent: [u8], received: [u8], first: Int) -> Bool {
   _ = commands.read(sent) catch _ { return true }
   proof {
     if commands.command_check.is_right_in(received) {
-      railbits.short_run_is_fixed(commands.command_check, sent, received, first)
+      railbits.intact_frames_agree_in_run(commands.command_check, sent, received, first)
     }
   }
 

@@ -96,5 +96,7 @@ pub proof fn one_flip_is_noticed(check: CheckField, sent: [u8], received: [u8], 
 
   claim not check.is_intact(received)
 
-  if check.is_intact(received) { railbits.one_bit_is_fixed(check, sent, received, flipped) }
+  if check.is_intact(received) {
+    railbits.intact_frames_agree_in_bit(check, sent, received, flipped)
+  }
 }
