@@ -1,12 +1,86 @@
-// The bytes in these tests were worked out by hand, from the layouts. They pin the wire format.
+// The commands' tests. The examples and helpers that they share come first.
 
-test "a throttle command" {
+type Frame = [u8; frame_size]
+
+const reversing = ThrottleCommand { address: 4472, speed: -37.3, ramp: 2.5, headlight: true }
+
+const caution = SignalCommand {
+  address: 12,
+  yellow: true,
+  flashing: true,
+  speed_limit: 43,
+  brightness: -64,
+}
+
+const diverging = TurnoutCommand { address: 16_383, thrown: true, trim: -51.2, travel: 12.75 }
+
+const examples: List<Command> = [:throttle(reversing), :signal(caution), :turnout(diverging)]
+
+// What each is on the wire. They're spelled out, and not made by `write`, to pin the format.
+const reversing_bytes: Frame = [0x14, 0x5e, 0x3d, 0xac, 0x19, 0x82]
+const caution_bytes: Frame = [0x20, 0x03, 0x14, 0x98, 0x00, 0x14]
+const diverging_bytes: Frame = [0x3f, 0xff, 0xf0, 0x07, 0xf8, 0x10]
+
+fn written(command: Command) -> Frame {
+  var frame = [u8(0xff); frame_size]
+  write(edit frame, command)
+  frame
+}
+
+fn readdressed(frame: Frame, address: Int) -> Frame {
+  var changed = copy frame
+  readdress(edit changed, address)
+  changed
+}
+
+// `reversing` at this speed, built a field at a time and never sealed.
+fn unsealed(speed: Kmh) -> Frame {
   var frame = [u8(0xff); frame_size]
   begin(edit frame, :throttle)
   throttle.address.set(edit frame, 4472)
-  throttle.speed.set(edit frame, -37.3)
+  throttle.speed.set(edit frame, speed)
   throttle.ramp.set(edit frame, 2.5)
   throttle.headlight.set(edit frame, true)
+  frame
+}
+
+// Makes any bytes a command, by giving them a kind's code and sealing them.
+fn sealed_noise(noise: Frame, code: Int) -> Frame {
+  var frame = copy noise
+  frame[0] = u8(code << 4) | (frame[0] & 0x0f)
+  command_check.seal(edit frame)
+  frame
+}
+
+// Every way to flip some bits within this many neighbors, each as a list of bits in order.
+fn bursts(width: Int) -> List<List<Int>> {
+  var found = List<List<Int>>()
+  for first in 0..=48 - width {
+    window = List.filled_by(width, i => first + i)
+    for choice in 1..1 << width {
+      found.push(window.filter(bit => (choice >> (bit - first)) & 1 == 1))
+    }
+  }
+
+  found
+}
+
+fn flipped(command: Command, flips: [Int]) -> Frame {
+  var frame = written(command)
+  for bit in flips { frame[bit / 8] ^= u8(0x80) >> (bit % 8) }
+  frame
+}
+
+// Whether a command is refused as damaged once these bits are flipped.
+fn is_noticed(command: Command, flips: [Int]) -> Bool {
+  _ = read(flipped(command, flips)) catch error { return error is :damaged }
+  false
+}
+
+// The bytes in the next three tests were worked out by hand, from the layouts.
+
+test "a throttle command" {
+  var frame = unsealed(-37.3)
 
   // 0001 01000101111000 111101101011 0000011001 1 0 0 00000
   expect frame == [0x14, 0x5e, 0x3d, 0xac, 0x19, 0x80]
@@ -83,7 +157,7 @@ test "every command has the same check" {
 }
 
 test "a view neither writes nor tests the check" {
-  var frame = [u8(0x14), 0x5e, 0x3d, 0xac, 0x19, 0x82]
+  var frame = copy reversing_bytes
   expect throttle.check.is_intact(frame)
   throttle.horn.set(edit frame, true)
   expect frame == [0x14, 0x5e, 0x3d, 0xac, 0x19, 0xc2] and not throttle.check.is_intact(frame)
@@ -93,43 +167,23 @@ test "a view neither writes nor tests the check" {
   expect read(frame) == :throttle(ThrottleCommand { ..reversing, speed: -37.25, horn: true })
 }
 
-type Frame = [u8; frame_size]
-
-const reversing = ThrottleCommand { address: 4472, speed: -37.3, ramp: 2.5, headlight: true }
-
-const caution = SignalCommand {
-  address: 12,
-  yellow: true,
-  flashing: true,
-  speed_limit: 43,
-  brightness: -64,
-}
-
-const diverging = TurnoutCommand { address: 16_383, thrown: true, trim: -51.2, travel: 12.75 }
-
-fn written(command: Command) -> Frame {
-  var frame = [u8(0xff); frame_size]
-  write(edit frame, command)
-  frame
-}
-
 test "a whole command is rounded and sealed, with its spare bits zero" {
-  expect written(:throttle(reversing)) == [0x14, 0x5e, 0x3d, 0xac, 0x19, 0x82]
-  expect written(:signal(caution)) == [0x20, 0x03, 0x14, 0x98, 0x00, 0x14]
-  expect written(:turnout(diverging)) == [0x3f, 0xff, 0xf0, 0x07, 0xf8, 0x10]
+  expect written(:throttle(reversing)) == reversing_bytes
+  expect written(:signal(caution)) == caution_bytes
+  expect written(:turnout(diverging)) == diverging_bytes
 }
 
 test "a command is written into the caller's buffer" {
   var buffer = List.filled(8, u8(0xff))
   write(edit buffer[1..7], :throttle(reversing))
-  expect buffer == [0xff, 0x14, 0x5e, 0x3d, 0xac, 0x19, 0x82, 0xff]
+  expect buffer == concat([[0xff], reversing_bytes, [0xff]])
 }
 
 fn expect_refused(command: Command, error: WriteError, message: Str) {
   var frame = written(:throttle(reversing))
   write(edit frame, command) catch refusal {
     expect refusal == error and "{refusal}" == message
-    expect frame == [0x14, 0x5e, 0x3d, 0xac, 0x19, 0x82]
+    expect frame == reversing_bytes
     return
   }
 
@@ -199,7 +253,7 @@ test "a refused stop leaves the running command, and one with speed 0 and ramp 0
     "throttle speed 600.000 is outside -512.000 to 511.750",
   )
 
-  var frame = [u8(0x14), 0x5e, 0x3d, 0xac, 0x19, 0x82]
+  var frame = copy reversing_bytes
   expect write(edit frame, :throttle(ThrottleCommand { ..stop, speed: 600 })) fails :speed(600)
   expect read(frame) == :throttle(ThrottleCommand { ..reversing, speed: -37.25 })
   write(edit frame, :throttle(stop))
@@ -207,11 +261,9 @@ test "a refused stop leaves the running command, and one with speed 0 and ramp 0
 }
 
 test "a whole command reads back at its nearest steps" {
-  expect read([0x14, 0x5e, 0x3d, 0xac, 0x19, 0x82])
-    == :throttle(ThrottleCommand { ..reversing, speed: -37.25 })
-  expect read([0x20, 0x03, 0x14, 0x98, 0x00, 0x14])
-    == :signal(SignalCommand { ..caution, speed_limit: 45 })
-  expect read([0x3f, 0xff, 0xf0, 0x07, 0xf8, 0x10]) == :turnout(diverging)
+  expect read(reversing_bytes) == :throttle(ThrottleCommand { ..reversing, speed: -37.25 })
+  expect read(caution_bytes) == :signal(SignalCommand { ..caution, speed_limit: 45 })
+  expect read(diverging_bytes) == :turnout(diverging)
 }
 
 test "a spare bit only counts toward the check" {
@@ -221,7 +273,7 @@ test "a spare bit only counts toward the check" {
 
 test "bytes are refused for their size, then for damage, and then for their kind" {
   for size in [0, 5, 7] { expect read(List.filled(size, u8(0))) fails :wrong_size }
-  expect read([0x14, 0x5e, 0x3d, 0xac, 0x19, 0x82, 0x00]) fails :wrong_size
+  expect read(concat([reversing_bytes, [0x00]])) fails :wrong_size
   expect read([0x14, 0x5e, 0x1d, 0xac, 0x19, 0x82]) fails :damaged
   expect read([u8(0x00); frame_size]) fails :damaged
   expect read([u8(0xff); frame_size]) fails :damaged
@@ -279,40 +331,23 @@ test "a command is written whole or not at all" (command: Command, before: Frame
 // Many generated commands don't fit, but one that's read from a frame does.
 test "reading a frame and writing it again only clears its spare bits" (noise: Frame) {
   (code, first_spare) = each((1, 43), (2, 36), (3, 37))
-  var frame = copy noise
-  frame[0] = u8(code << 4) | (frame[0] & 0x0f)
-  command_check.seal(edit frame)
+  var frame = sealed_noise(noise, code)
   command = read(frame)
   for bit in first_spare..43 { frame[bit / 8] &= ~(u8(0x80) >> (bit % 8)) }
   command_check.seal(edit frame)
   expect written(command) == frame
 }
 
-// Whether a command is refused as damaged once these bits are flipped.
-fn is_noticed(command: Command, flips: [Int]) -> Bool {
-  var frame = written(command)
-  for bit in flips { frame[bit / 8] ^= u8(0x80) >> (bit % 8) }
-  _ = read(frame) catch error { return error is :damaged }
-  false
-}
-
 test "any flips within five neighboring bits are noticed" {
-  command = each(Command.throttle(reversing), :signal(caution), :turnout(diverging))
-  for first in 0..=43 {
-    for choice in 1..32 {
-      flips = [0, 1, 2, 3, 4].filter(i => (choice >> i) & 1 == 1).map(i => first + i)
-      expect is_noticed(command, flips)
-    }
-  }
+  command = each(examples)
+  for flips in bursts(5) { expect is_noticed(command, flips) }
 }
 
 test "the damage that the README says can be missed" {
   command = Command.throttle(reversing)
-  for first in 0..=42 {
-    for choice in 1..64 {
-      flips = [0, 1, 2, 3, 4, 5].filter(i => (choice >> i) & 1 == 1).map(i => first + i)
-      expect is_noticed(command, flips) == (flips != [first, first + 3, first + 5])
-    }
+  for flips in bursts(6) {
+    first = flips[0]
+    expect is_noticed(command, flips) == (flips != [first, first + 3, first + 5])
   }
 
   var missed_triples = 0
@@ -343,33 +378,24 @@ test "a repeated command that's read out of step can be a command for another en
   })
 }
 
-fn readdressed(frame: Frame, address: Int) -> Frame {
-  var changed = copy frame
-  readdress(edit changed, address)
-  changed
-}
-
 test "a command takes a new address, its old one again, or the one that it has" {
-  var frame = [u8(0x14), 0x5e, 0x3d, 0xac, 0x19, 0x82]
+  var frame = copy reversing_bytes
   readdress(edit frame, 3)
   expect frame == [0x10, 0x00, 0xfd, 0xac, 0x19, 0x9b]
   expect read(frame) == :throttle(ThrottleCommand { ..reversing, address: 3, speed: -37.25 })
   for _ in 0..2 {
     readdress(edit frame, 4472)
-    expect frame == [0x14, 0x5e, 0x3d, 0xac, 0x19, 0x82]
+    expect frame == reversing_bytes
   }
 }
 
 test "a command takes the lowest and the highest address" {
-  expect readdressed([0x14, 0x5e, 0x3d, 0xac, 0x19, 0x82], 0)
-    == [0x10, 0x00, 0x3d, 0xac, 0x19, 0x88]
-  expect readdressed([0x20, 0x03, 0x14, 0x98, 0x00, 0x14], 16_383)
-    == [0x2f, 0xff, 0xd4, 0x98, 0x00, 0x0b]
+  expect readdressed(reversing_bytes, 0) == [0x10, 0x00, 0x3d, 0xac, 0x19, 0x88]
+  expect readdressed(caution_bytes, 16_383) == [0x2f, 0xff, 0xd4, 0x98, 0x00, 0x0b]
 }
 
 test "a new address keeps the spare bits" {
-  expect readdressed([0x3f, 0xff, 0xf0, 0x07, 0xf8, 0x10], 7)
-    == [0x30, 0x01, 0xf0, 0x07, 0xf8, 0x18]
+  expect readdressed(diverging_bytes, 7) == [0x30, 0x01, 0xf0, 0x07, 0xf8, 0x18]
   expect readdressed([0x3f, 0xff, 0xf0, 0x07, 0xf8, 0x84], 7)
     == [0x30, 0x01, 0xf0, 0x07, 0xf8, 0x8c]
 }
@@ -394,10 +420,8 @@ fn refusal_of(bytes: [u8], address: Int) -> Text {
 }
 
 test "a new address that doesn't fit is refused as it is by write" {
-  expect refusal_of([0x14, 0x5e, 0x3d, 0xac, 0x19, 0x82], 16_384)
-    == "throttle address 16384 is outside 0 to 16383"
-  expect refusal_of([0x20, 0x03, 0x14, 0x98, 0x00, 0x14], -1)
-    == "signal address -1 is outside 0 to 16383"
+  expect refusal_of(reversing_bytes, 16_384) == "throttle address 16384 is outside 0 to 16383"
+  expect refusal_of(caution_bytes, -1) == "signal address -1 is outside 0 to 16383"
 
   address = each(Int.min_value(), -1, 16_384, Int.max_value())
   frame = written(:turnout(diverging))
@@ -415,35 +439,14 @@ fn expect_not_readdressed(bytes: [u8], error: ReadError) {
 
 test "bytes that aren't a command are refused before their new address is" {
   expect_not_readdressed([], :wrong_size)
-  expect_not_readdressed([0x14, 0x5e, 0x3d, 0xac, 0x19], :wrong_size)
-  expect_not_readdressed([0x14, 0x5e, 0x3d, 0xac, 0x19, 0x82, 0x00], :wrong_size)
+  expect_not_readdressed(reversing_bytes[..5], :wrong_size)
+  expect_not_readdressed(concat([reversing_bytes, [0x00]]), :wrong_size)
   expect_not_readdressed([0x40, 0, 0, 0, 0, 0x14], :unknown_kind)
 }
 
 test "a new address never hides damage, even to the kind, the old address or the check" {
-  command = each(Command.throttle(reversing), :signal(caution), :turnout(diverging))
-  for first in 0..=43 {
-    for choice in 1..32 {
-      var frame = written(command)
-      for i in 0..5 {
-        bit = first + i
-        if (choice >> i) & 1 == 1 { frame[bit / 8] ^= u8(0x80) >> (bit % 8) }
-      }
-
-      expect_not_readdressed(frame, :damaged)
-    }
-  }
-}
-
-// A throttle that's built a field at a time, and never sealed.
-fn unsealed(speed: Kmh) -> Frame {
-  var frame = [u8(0xff); frame_size]
-  begin(edit frame, :throttle)
-  throttle.address.set(edit frame, 4472)
-  throttle.speed.set(edit frame, speed)
-  throttle.ramp.set(edit frame, 2.5)
-  throttle.headlight.set(edit frame, true)
-  frame
+  command = each(examples)
+  for flips in bursts(5) { expect_not_readdressed(flipped(command, flips), :damaged) }
 }
 
 test "an unsealed command is refused a new address, unless its check happens to be right" {
@@ -466,10 +469,7 @@ test "a forgotten seal passes at one speed in 32" {
 
 test "a new address changes only the address's bits and the check's" (noise: Frame, drawn: u16) {
   address = Int(drawn) % 16_384
-  var frame = copy noise
-  frame[0] = u8(each(1, 2, 3) << 4) | (frame[0] & 0x0f)
-  command_check.seal(edit frame)
-
+  frame = sealed_noise(noise, code: each(1, 2, 3))
   changed = readdressed(frame, address)
   for index, kept in [u8(0xf0), 0x00, 0x3f, 0xff, 0xff, 0xe0] {
     expect changed[index] & kept == frame[index] & kept
