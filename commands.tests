@@ -21,16 +21,24 @@ const reversing_bytes: Frame = [0x14, 0x5e, 0x3d, 0xac, 0x19, 0x82]
 const caution_bytes: Frame = [0x20, 0x03, 0x14, 0x98, 0x00, 0x14]
 const diverging_bytes: Frame = [0x3f, 0xff, 0xf0, 0x07, 0xf8, 0x10]
 
-fn written(command: Command) -> Frame {
-  var frame = [u8(0xff); frame_size]
-  write(edit frame, command)
-  frame
+// Returns a copy of the bytes once a change is made, or fails as the change does. Every refusal
+// that passes through here has to leave the bytes as they were.
+fn changed<E>(before: [u8], change: fn(edit [u8]) fails E) -> List<u8> fails E {
+  var bytes = copy before
+  change(edit bytes) catch refusal {
+    expect bytes == before
+    fail refusal
+  }
+
+  bytes
 }
 
-fn readdressed(frame: Frame, address: Int) -> Frame {
-  var changed = copy frame
-  readdress(edit changed, address)
-  changed
+fn written(command: Command, over: Frame = [0xff; frame_size]) -> List<u8> {
+  changed(over, (edit frame) => write(edit frame, command))
+}
+
+fn readdressed(before: [u8], address: Int) -> List<u8> {
+  changed(before, (edit bytes) => readdress(edit bytes, address))
 }
 
 // `reversing` at this speed, built a field at a time and never sealed.
@@ -65,7 +73,7 @@ fn bursts(width: Int) -> List<List<Int>> {
   found
 }
 
-fn flipped(command: Command, flips: [Int]) -> Frame {
+fn flipped(command: Command, flips: [Int]) -> List<u8> {
   var frame = written(command)
   for bit in flips { frame[bit / 8] ^= u8(0x80) >> (bit % 8) }
   frame
@@ -77,7 +85,8 @@ fn is_noticed(command: Command, flips: [Int]) -> Bool {
   false
 }
 
-// The bytes in the next three tests were worked out by hand, from the layouts.
+// Working a field at a time. The bytes in the next three tests were worked out by hand, from the
+// layouts.
 
 test "a throttle command" {
   var frame = unsealed(-37.3)
@@ -167,6 +176,35 @@ test "a view neither writes nor tests the check" {
   expect read(frame) == :throttle(ThrottleCommand { ..reversing, speed: -37.25, horn: true })
 }
 
+test "a view doesn't look at the kind, so a throttle's speed changes a signal's lamps" {
+  at_red = SignalCommand { address: 12, red: true, speed_limit: 0, brightness: 0 }
+  var frame = written(:signal(at_red))
+  expect frame == [0x20, 0x03, 0x20, 0x00, 0x00, 0x19]
+  throttle.speed.set(edit frame, 128)
+  expect frame == [0x20, 0x03, 0x08, 0x00, 0x00, 0x19]
+  expect read(frame) fails :damaged
+  throttle.check.seal(edit frame)
+  expect frame == [0x20, 0x03, 0x08, 0x00, 0x00, 0x1b]
+  expect read(frame) == :signal(SignalCommand { ..at_red, red: false, green: true })
+}
+
+test "a view's refusal leaves the fields that were set before it" {
+  var frame = [u8(0xff); frame_size]
+  begin(edit frame, :throttle)
+  throttle.address.set(edit frame, 3)
+  throttle.speed.set(edit frame, 511.8)
+  expect frame == [0x10, 0x00, 0xdf, 0xfc, 0x00, 0x00]
+
+  expect throttle.ramp.set(edit frame, 200) fails refusal
+    and "{refusal}" == "the value doesn't fit the 10-bit field at bit 30"
+  expect throttle.speed.set(edit frame, 511.875) fails refusal
+    and "{refusal}" == "the value doesn't fit the 12-bit field at bit 18"
+  expect frame == [0x10, 0x00, 0xdf, 0xfc, 0x00, 0x00]
+  expect throttle.address.get(frame) == 3 and throttle.speed.get(frame) == 511.75
+}
+
+// Writing and reading whole commands.
+
 test "a whole command is rounded and sealed, with its spare bits zero" {
   expect written(:throttle(reversing)) == reversing_bytes
   expect written(:signal(caution)) == caution_bytes
@@ -179,82 +217,60 @@ test "a command is written into the caller's buffer" {
   expect buffer == concat([[0xff], reversing_bytes, [0xff]])
 }
 
-fn expect_refused(command: Command, error: WriteError, message: Str) {
-  var frame = written(:throttle(reversing))
-  write(edit frame, command) catch refusal {
-    expect refusal == error and "{refusal}" == message
-    expect frame == reversing_bytes
-    return
-  }
-
-  panic("the command was accepted")
-}
-
 test "a throttle is refused for its first value that doesn't fit" {
-  expect_refused(
-    :throttle(ThrottleCommand { address: -1, speed: 600, ramp: 200 }),
-    :address(:throttle, -1),
-    "throttle address -1 is outside 0 to 16383",
-  )
-  expect_refused(
-    :throttle(ThrottleCommand { address: 3, speed: 600, ramp: 200 }),
-    :speed(600),
-    "throttle speed 600.000 is outside -512.000 to 511.750",
-  )
-  expect_refused(
-    :throttle(ThrottleCommand { address: 3, speed: 511.874, ramp: 102.35 }),
-    :ramp(102.35),
-    "throttle ramp 102.350 is outside 0.000 to 102.300",
-  )
+  var values = ThrottleCommand { address: -1, speed: 600, ramp: 200 }
+  expect written(:throttle(values), over: reversing_bytes) fails :address(:throttle, -1)
+
+  values = ThrottleCommand { address: 3, speed: 600, ramp: 200 }
+  expect written(:throttle(values), over: reversing_bytes) fails :speed(600)
+
+  values = ThrottleCommand { address: 3, speed: 511.874, ramp: 102.35 }
+  expect written(:throttle(values), over: reversing_bytes) fails :ramp(102.35)
 }
 
 test "a signal is refused for its first value that doesn't fit" {
-  expect_refused(
-    :signal(SignalCommand { address: 16_384, speed_limit: 320, brightness: 0 }),
-    :address(:signal, 16_384),
-    "signal address 16384 is outside 0 to 16383",
-  )
-  expect_refused(
-    :signal(SignalCommand { address: 1, speed_limit: 320, brightness: each(Percent(0), 64) }),
-    :speed_limit(320),
-    "signal speed_limit 320.000 is outside 0.000 to 315.000",
-  )
-  expect_refused(
-    :signal(SignalCommand { address: 1, speed_limit: -2.499, brightness: -64.25 }),
-    :brightness(-64.25),
-    "signal brightness -64.250 is outside -64.000 to 63.500",
-  )
+  var values = SignalCommand { address: 16_384, speed_limit: 320, brightness: 0 }
+  expect written(:signal(values), over: reversing_bytes) fails :address(:signal, 16_384)
+
+  values = SignalCommand { address: 1, speed_limit: 320, brightness: each(Percent(0), 64) }
+  expect written(:signal(values), over: reversing_bytes) fails :speed_limit(320)
+
+  values = SignalCommand { address: 1, speed_limit: -2.499, brightness: -64.25 }
+  expect written(:signal(values), over: reversing_bytes) fails :brightness(-64.25)
 }
 
 test "a turnout is refused for its first value that doesn't fit" {
-  lowest = Degrees.units(Int.min_value())
-  expect_refused(
-    :turnout(TurnoutCommand { address: 70_000, trim: 60, travel: 13 }),
-    :address(:turnout, 70_000),
-    "turnout address 70000 is outside 0 to 16383",
-  )
-  expect_refused(
-    :turnout(TurnoutCommand { address: 0, trim: lowest, travel: 13 }),
-    :trim(lowest),
-    "turnout trim -9223372036854775.808 is outside -51.200 to 51.100",
-  )
-  expect_refused(
-    :turnout(TurnoutCommand { address: 0, trim: -51.249, travel: -0.025 }),
-    :travel(-0.025),
-    "turnout travel -0.025 is outside 0.000 to 12.750",
-  )
+  var values = TurnoutCommand { address: 70_000, trim: 60, travel: 13 }
+  expect written(:turnout(values), over: reversing_bytes) fails :address(:turnout, 70_000)
+
+  values = TurnoutCommand { address: 0, trim: Degrees.units(Int.min_value()), travel: 13 }
+  expect written(:turnout(values), over: reversing_bytes) fails :trim(trim) and trim == values.trim
+
+  values = TurnoutCommand { address: 0, trim: -51.249, travel: -0.025 }
+  expect written(:turnout(values), over: reversing_bytes) fails :travel(-0.025)
+}
+
+test "a write error names its field, the value and the range" {
+  expect "{WriteError.address(:throttle, -1)}" == "throttle address -1 is outside 0 to 16383"
+  expect "{WriteError.speed(600)}" == "throttle speed 600.000 is outside -512.000 to 511.750"
+  expect "{WriteError.ramp(102.35)}" == "throttle ramp 102.350 is outside 0.000 to 102.300"
+
+  expect "{WriteError.address(:signal, 16_384)}" == "signal address 16384 is outside 0 to 16383"
+  expect "{WriteError.speed_limit(320)}" == "signal speed_limit 320.000 is outside 0.000 to 315.000"
+  expect "{WriteError.brightness(-64.25)}"
+    == "signal brightness -64.250 is outside -64.000 to 63.500"
+
+  expect "{WriteError.address(:turnout, 70_000)}" == "turnout address 70000 is outside 0 to 16383"
+  expect "{WriteError.trim(Degrees.units(Int.min_value()))}"
+    == "turnout trim -9223372036854775.808 is outside -51.200 to 51.100"
+  expect "{WriteError.travel(-0.025)}" == "turnout travel -0.025 is outside 0.000 to 12.750"
 }
 
 test "a refused stop leaves the running command, and one with speed 0 and ramp 0 replaces it" {
   stop = ThrottleCommand { address: 4472, speed: 0, ramp: 0, emergency_stop: true }
-  expect_refused(
-    :throttle(ThrottleCommand { ..stop, speed: 600 }),
-    :speed(600),
-    "throttle speed 600.000 is outside -512.000 to 511.750",
-  )
-
   var frame = copy reversing_bytes
   expect write(edit frame, :throttle(ThrottleCommand { ..stop, speed: 600 })) fails :speed(600)
+  expect frame == reversing_bytes
   expect read(frame) == :throttle(ThrottleCommand { ..reversing, speed: -37.25 })
   write(edit frame, :throttle(stop))
   expect frame == [0x14, 0x5e, 0x00, 0x00, 0x00, 0x38]
@@ -264,6 +280,35 @@ test "a whole command reads back at its nearest steps" {
   expect read(reversing_bytes) == :throttle(ThrottleCommand { ..reversing, speed: -37.25 })
   expect read(caution_bytes) == :signal(SignalCommand { ..caution, speed_limit: 45 })
   expect read(diverging_bytes) == :turnout(diverging)
+}
+
+test "a speed limit near 0 rounds like any other field" {
+  dark = SignalCommand { address: 12, yellow: true, speed_limit: 0, brightness: 0 }
+  var frame = written(:signal(SignalCommand { ..dark, speed_limit: each(Kmh(2), -2) }))
+  expect frame == [0x20, 0x03, 0x10, 0x00, 0x00, 0x06] and read(frame) == :signal(dark)
+
+  write(edit frame, :signal(SignalCommand { ..dark, speed_limit: 2.5 }))
+  expect frame == [0x20, 0x03, 0x10, 0x10, 0x00, 0x0a]
+  expect read(frame) == :signal(SignalCommand { ..dark, speed_limit: 5 })
+
+  expect write(edit frame, :signal(SignalCommand { ..dark, speed_limit: -2.5 })) fails refusal
+    and "{refusal}" == "signal speed_limit -2.500 is outside 0.000 to 315.000"
+  expect frame == [0x20, 0x03, 0x10, 0x10, 0x00, 0x0a]
+}
+
+test "a signal may have every lamp on, and its highest values" {
+  command = Command.signal(SignalCommand {
+    address: 1,
+    red: true,
+    yellow: true,
+    green: true,
+    flashing: true,
+    speed_limit: 315,
+    brightness: 63.5,
+  })
+
+  frame = written(command)
+  expect frame == [0x20, 0x00, 0x7f, 0xf7, 0xf0, 0x15] and read(frame) == command
 }
 
 test "a spare bit only counts toward the check" {
@@ -318,13 +363,11 @@ fn plain_read_back(command: Command) -> Command? {
 }
 
 test "a command is written whole or not at all" (command: Command, before: Frame) {
-  var frame = copy before
   if plain_read_back(command) is some(expected) {
-    write(edit frame, command)
+    frame = written(command, over: before)
     expect read(frame) == expected and frame == written(expected)
   } else {
-    expect write(edit frame, command) fails _
-    expect frame == before
+    expect written(command, over: before) fails _
   }
 }
 
@@ -337,6 +380,8 @@ test "reading a frame and writing it again only clears its spare bits" (noise: F
   command_check.seal(edit frame)
   expect written(command) == frame
 }
+
+// The damage that the check notices, and what it misses.
 
 test "any flips within five neighboring bits are noticed" {
   command = each(examples)
@@ -378,6 +423,26 @@ test "a repeated command that's read out of step can be a command for another en
   })
 }
 
+test "sealing hides damage that's already there" {
+  var frame: Frame = [0x14, 0x5e, 0x1d, 0xac, 0x19, 0x82]
+  expect read(frame) fails :damaged
+  throttle.check.seal(edit frame)
+  expect frame == [0x14, 0x5e, 0x1d, 0xac, 0x19, 0x8b]
+  expect read(frame) == :throttle(ThrottleCommand { ..reversing, speed: 474.75 })
+}
+
+test "a forgotten seal passes at one speed in 32" {
+  var passed = 0
+  for steps in -2048..2048 {
+    _ = read(unsealed(Kmh.units(steps * 250))) catch :damaged { continue }
+    passed += 1
+  }
+
+  expect passed == 4096 / 32
+}
+
+// Giving a command a new address.
+
 test "a command takes a new address, its old one again, or the one that it has" {
   var frame = copy reversing_bytes
   readdress(edit frame, 3)
@@ -408,140 +473,58 @@ test "an address is changed in the caller's buffer" {
   expect buffer[..6] == first and buffer[12..] == last
 }
 
-// Returns the message of a refusal, which has to leave the bytes unchanged.
-fn refusal_of(bytes: [u8], address: Int) -> Text {
-  var changed = copy bytes
-  readdress(edit changed, address) catch refusal {
-    expect changed == bytes
-    return "{refusal}"
-  }
-
-  panic("the address was accepted")
-}
-
 test "a new address that doesn't fit is refused as it is by write" {
-  expect refusal_of(reversing_bytes, 16_384) == "throttle address 16384 is outside 0 to 16383"
-  expect refusal_of(caution_bytes, -1) == "signal address -1 is outside 0 to 16383"
+  expect readdressed(reversing_bytes, 16_384) fails refusal
+    and "{refusal}" == "throttle address 16384 is outside 0 to 16383"
+  expect readdressed(caution_bytes, -1) fails refusal
+    and "{refusal}" == "signal address -1 is outside 0 to 16383"
 
   address = each(Int.min_value(), -1, 16_384, Int.max_value())
-  frame = written(:turnout(diverging))
-  expect readdressed(frame, address) fails WriteError.address(:turnout, address)
-  expect refusal_of(frame, address) == "turnout address {address} is outside 0 to 16383"
-}
-
-fn expect_not_readdressed(bytes: [u8], error: ReadError) {
-  for address in [3, 16_384] {
-    var changed = copy bytes
-    expect readdress(edit changed, address) fails ReadError(refusal) and refusal == error
-    expect refusal_of(bytes, address) == "{error}"
-  }
+  expect readdressed(diverging_bytes, address) fails WriteError.address(:turnout, address)
+  expect readdressed(diverging_bytes, address) fails refusal
+    and "{refusal}" == "turnout address {address} is outside 0 to 16383"
 }
 
 test "bytes that aren't a command are refused before their new address is" {
-  expect_not_readdressed([], :wrong_size)
-  expect_not_readdressed(reversing_bytes[..5], :wrong_size)
-  expect_not_readdressed(concat([reversing_bytes, [0x00]]), :wrong_size)
-  expect_not_readdressed([0x40, 0, 0, 0, 0, 0x14], :unknown_kind)
+  cases: List<(List<u8>, ReadError)> = [
+    ([], :wrong_size),
+    (copy reversing_bytes[..5], :wrong_size),
+    (concat([reversing_bytes, [0x00]]), :wrong_size),
+    ([0x14, 0x5e, 0x3d, 0xac, 0x19, 0x80], :damaged),
+    ([0x40, 0, 0, 0, 0, 0x14], :unknown_kind),
+  ]
+
+  (bytes, error) = each(cases)
+  address = each(3, 16_384)
+  expect readdressed(bytes, address) fails ReadError(refusal) and refusal == error
+  expect readdressed(bytes, address) fails refusal and "{refusal}" == "{error}"
 }
 
 test "a new address never hides damage, even to the kind, the old address or the check" {
-  command = each(examples)
-  for flips in bursts(5) { expect_not_readdressed(flipped(command, flips), :damaged) }
+  (command, address) = (each(examples), each(3, 16_384))
+  for flips in bursts(5) {
+    expect readdressed(flipped(command, flips), address) fails ReadError.damaged
+  }
 }
 
 test "an unsealed command is refused a new address, unless its check happens to be right" {
-  expect_not_readdressed([0x14, 0x5e, 0x3d, 0xac, 0x19, 0x80], :damaged)
   expect unsealed(6.25) == [0x14, 0x5e, 0x00, 0x64, 0x19, 0x80]
-  expect_not_readdressed(unsealed(6.25), :damaged)
+  expect readdressed(unsealed(each(Kmh(-37.3), 6.25)), each(3, 16_384)) fails ReadError.damaged
   expect unsealed(6) == [0x14, 0x5e, 0x00, 0x60, 0x19, 0x80]
   expect readdressed(unsealed(6), 3) == [0x10, 0x00, 0xc0, 0x60, 0x19, 0x99]
-}
-
-test "a forgotten seal passes at one speed in 32" {
-  var passed = 0
-  for steps in -2048..2048 {
-    _ = read(unsealed(Kmh.units(steps * 250))) catch :damaged { continue }
-    passed += 1
-  }
-
-  expect passed == 4096 / 32
 }
 
 test "a new address changes only the address's bits and the check's" (noise: Frame, drawn: u16) {
   address = Int(drawn) % 16_384
   frame = sealed_noise(noise, code: each(1, 2, 3))
-  changed = readdressed(frame, address)
+  after = readdressed(frame, address)
   for index, kept in [u8(0xf0), 0x00, 0x3f, 0xff, 0xff, 0xe0] {
-    expect changed[index] & kept == frame[index] & kept
+    expect after[index] & kept == frame[index] & kept
   }
 
-  expect read(changed) == match read(frame) {
+  expect read(after) == match read(frame) {
     :throttle(values) => Command.throttle(ThrottleCommand { ..values, address })
     :signal(values) => :signal(SignalCommand { ..values, address })
     :turnout(values) => :turnout(TurnoutCommand { ..values, address })
   }
-}
-
-test "a view doesn't look at the kind, so a throttle's speed changes a signal's lamps" {
-  at_red = SignalCommand { address: 12, red: true, speed_limit: 0, brightness: 0 }
-  var frame = written(:signal(at_red))
-  expect frame == [0x20, 0x03, 0x20, 0x00, 0x00, 0x19]
-  throttle.speed.set(edit frame, 128)
-  expect frame == [0x20, 0x03, 0x08, 0x00, 0x00, 0x19]
-  expect read(frame) fails :damaged
-  throttle.check.seal(edit frame)
-  expect frame == [0x20, 0x03, 0x08, 0x00, 0x00, 0x1b]
-  expect read(frame) == :signal(SignalCommand { ..at_red, red: false, green: true })
-}
-
-test "a speed limit near 0 rounds like any other field" {
-  dark = SignalCommand { address: 12, yellow: true, speed_limit: 0, brightness: 0 }
-  var frame = written(:signal(SignalCommand { ..dark, speed_limit: each(Kmh(2), -2) }))
-  expect frame == [0x20, 0x03, 0x10, 0x00, 0x00, 0x06] and read(frame) == :signal(dark)
-
-  write(edit frame, :signal(SignalCommand { ..dark, speed_limit: 2.5 }))
-  expect frame == [0x20, 0x03, 0x10, 0x10, 0x00, 0x0a]
-  expect read(frame) == :signal(SignalCommand { ..dark, speed_limit: 5 })
-
-  expect write(edit frame, :signal(SignalCommand { ..dark, speed_limit: -2.5 })) fails refusal
-    and "{refusal}" == "signal speed_limit -2.500 is outside 0.000 to 315.000"
-  expect frame == [0x20, 0x03, 0x10, 0x10, 0x00, 0x0a]
-}
-
-test "a signal may have every lamp on, and its highest values" {
-  command = Command.signal(SignalCommand {
-    address: 1,
-    red: true,
-    yellow: true,
-    green: true,
-    flashing: true,
-    speed_limit: 315,
-    brightness: 63.5,
-  })
-
-  frame = written(command)
-  expect frame == [0x20, 0x00, 0x7f, 0xf7, 0xf0, 0x15] and read(frame) == command
-}
-
-test "sealing hides damage that's already there" {
-  var frame: Frame = [0x14, 0x5e, 0x1d, 0xac, 0x19, 0x82]
-  expect read(frame) fails :damaged
-  throttle.check.seal(edit frame)
-  expect frame == [0x14, 0x5e, 0x1d, 0xac, 0x19, 0x8b]
-  expect read(frame) == :throttle(ThrottleCommand { ..reversing, speed: 474.75 })
-}
-
-test "a view's refusal leaves the fields that were set before it" {
-  var frame = [u8(0xff); frame_size]
-  begin(edit frame, :throttle)
-  throttle.address.set(edit frame, 3)
-  throttle.speed.set(edit frame, 511.8)
-  expect frame == [0x10, 0x00, 0xdf, 0xfc, 0x00, 0x00]
-
-  expect throttle.ramp.set(edit frame, 200) fails refusal
-    and "{refusal}" == "the value doesn't fit the 10-bit field at bit 30"
-  expect throttle.speed.set(edit frame, 511.875) fails refusal
-    and "{refusal}" == "the value doesn't fit the 12-bit field at bit 18"
-  expect frame == [0x10, 0x00, 0xdf, 0xfc, 0x00, 0x00]
-  expect throttle.address.get(frame) == 3 and throttle.speed.get(frame) == 511.75
 }

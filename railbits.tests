@@ -44,19 +44,29 @@ fn plain_set(field: IntField, frame: [u8], value: Int) -> Text? {
   "{digits[..field.position]}{number.to_radix(2, field.width)}{digits[field.position + field.width..]}"
 }
 
-fn expect_plain_set(field: IntField, before: Frame, value: Int) {
+// Expects `set` to store this number in the field, as the plain version does, or else to refuse it
+// and change nothing. Returns the frame if it was stored.
+fn expect_plain_store(
+  field: IntField,
+  before: Frame,
+  number: Int,
+  set: fn(edit [u8]) fails DoesNotFit,
+) -> Frame? {
   var frame = copy before
-  if plain_set(field, before, value) is some(digits) {
-    field.set(edit frame, value)
-    expect digits_of(frame) == digits and field.get(frame) == value
-  } else {
-    expect field.set(edit frame, value) fails DoesNotFit {
-      position: field.position,
-      width: field.width,
-    }
-
-    expect frame == before
+  if plain_set(field, before, number) is some(digits) {
+    set(edit frame)
+    expect digits_of(frame) == digits
+    return frame
   }
+
+  expect set(edit frame) fails DoesNotFit { position: field.position, width: field.width }
+  expect frame == before
+  none
+}
+
+fn expect_plain_set(field: IntField, before: Frame, value: Int) {
+  after = expect_plain_store(field, before, value, (edit frame) => field.set(edit frame, value))
+  if after is some(stored) { expect field.get(stored) == value }
 }
 
 test "get and set match the plain version" (
@@ -168,42 +178,43 @@ test "a refusal says what was wrong" {
 
 type Volts = Decimal(3)
 
-// Bits 4 to 11, so it runs from -32 to 31.75.
-fn quarter_volts() -> ScaledField<Volts> {
+// Bits 4 to 11, so it holds from -128 to 127 steps.
+fn signed_byte<Q: Decimal>(step: Q) -> ScaledField<Q> {
   var layout = Layout()
-  layout.add_scaled(4, 8, :signed, Volts(0.25))
+  layout.add_scaled(4, 8, :signed, step) catch _ { panic("the step is usable") }
 }
 
-// Returns what reads back after a value is set, or none if it's refused.
-fn read_back(value: Volts) -> Volts? {
-  field = quarter_volts()
+// Returns what reads back from a signed byte with this step, or none if the value is refused.
+fn read_back<Q: Decimal>(step: Q, value: Q) -> Q? {
+  field = signed_byte(step)
   var frame = [u8(0); frame_size]
   field.set(edit frame, value) catch DoesNotFit { .. } { return none }
   field.get(frame)
 }
 
-test read_back {
-  1.25    => 1.25
-  1.374   => 1.25
-  1.376   => 1.5
-  -0.124  => 0
+test "rounding to a quarter, worked by hand" {
+  quarter = Volts(0.25)
+  expect read_back(quarter, 1.25) == 1.25
+  expect read_back(quarter, 1.374) == 1.25
+  expect read_back(quarter, 1.376) == 1.5
+  expect read_back(quarter, -0.124) == 0
 
   // Ties go away from zero.
-  0.125   => 0.25
-  0.375   => 0.5
-  -0.125  => -0.25
-  -0.375  => -0.5
+  expect read_back(quarter, 0.125) == 0.25
+  expect read_back(quarter, 0.375) == 0.5
+  expect read_back(quarter, -0.125) == -0.25
+  expect read_back(quarter, -0.375) == -0.5
 
   // A value fits if its nearest step does.
-  -32     => -32
-  -32.124 => -32
-  -32.125 => none
-  31.874  => 31.75
-  31.875  => none
+  expect read_back(quarter, -32) == -32
+  expect read_back(quarter, -32.124) == -32
+  expect read_back(quarter, -32.125) is none
+  expect read_back(quarter, 31.874) == 31.75
+  expect read_back(quarter, 31.875) is none
 }
 
 test "a scaled field stores a count of steps" {
-  field = quarter_volts()
+  field = signed_byte(Volts(0.25))
   var frame = [u8(0xff); frame_size]
   field.set(edit frame, -32)
   expect frame == [0xf8, 0x0f, 0xff, 0xff, 0xff, 0xff] and field.steps.get(frame) == -128
@@ -232,18 +243,10 @@ test "the most negative value reads back, even if it's the most negative Decimal
 fn expect_plain_scaled_set<Q: Decimal>(field: ScaledField<Q>, before: Frame, units: Int) {
   step = field.step.units
   count = units.mul_div(1, step, :half_up) else panic("a quotient is no larger than its dividend")
-  var frame = copy before
-  if plain_set(field.steps, before, count) is some(digits) {
-    field.set(edit frame, Q.units(units))
-    expect digits_of(frame) == digits and field.get(frame).units == count * step
-  } else {
-    expect field.set(edit frame, Q.units(units)) fails DoesNotFit {
-      position: field.steps.position,
-      width: field.steps.width,
-    }
-
-    expect frame == before
-  }
+  value = Q.units(units)
+  after =
+    expect_plain_store(field.steps, before, count, (edit frame) => field.set(edit frame, value))
+  if after is some(stored) { expect field.get(stored).units == count * step }
 }
 
 test "a scaled field matches the plain version" (
@@ -304,27 +307,19 @@ type Tenths = Decimal(1)
 type Millionths = Decimal(6)
 type Finest = Decimal(18)
 
-// Returns what reads back from a signed byte with this step, or none if the value is refused.
-fn read_back_in_steps<Q: Decimal>(step: Q, value: Q) -> Q? {
-  var layout = Layout(), frame = [u8(0); frame_size]
-  field = layout.add_scaled(4, 8, :signed, step) catch _ { panic("the step is usable") }
-  field.set(edit frame, value) catch DoesNotFit { .. } { return none }
-  field.get(frame)
-}
-
 test "rounding with no places, worked by hand" {
-  expect read_back_in_steps(Whole(10), 14) == 10 and read_back_in_steps(Whole(10), 15) == 20
-  expect read_back_in_steps(Whole(10), -15) == -20
-  expect read_back_in_steps(Whole(10), -1284) == -1280
-  expect read_back_in_steps(Whole(10), -1285) is none
+  expect read_back(Whole(10), 14) == 10 and read_back(Whole(10), 15) == 20
+  expect read_back(Whole(10), -15) == -20
+  expect read_back(Whole(10), -1284) == -1280
+  expect read_back(Whole(10), -1285) is none
 }
 
 // With so many places, an everyday step is too many units to round by multiplying.
 test "rounding with 18 places, worked by hand" {
-  expect read_back_in_steps(Finest(0.0625), 0.031249999999999999) == 0
-  expect read_back_in_steps(Finest(0.0625), -0.03125) == -0.0625
-  expect read_back_in_steps(Finest(0.0625), -8.031249999999999999) == -8
-  expect read_back_in_steps(Finest(0.0625), -8.03125) is none
+  expect read_back(Finest(0.0625), 0.031249999999999999) == 0
+  expect read_back(Finest(0.0625), -0.03125) == -0.0625
+  expect read_back(Finest(0.0625), -8.031249999999999999) == -8
+  expect read_back(Finest(0.0625), -8.03125) is none
 }
 
 fn expect_plain_ties_at_ends<Q: Decimal>(step: Q, sign: Sign) {
