@@ -174,8 +174,8 @@ Only tested:
 - That spare bits which are set don't change the command that's read.
 - How a command prints, the errors' messages, and which `LayoutError` a field gets if it has several faults.
 - The values in the demo's three commands, and how its reader describes a command that `read` accepts.
-- That the optimized program agrees with the proofs. test/ties.sh tries every width and step that rounds by multiplying, at the ties at each end of the field and around zero.
-- The speed, in native code only. test/volume.sh allows 20 s for 200 million reads and writes, and test/whole.sh as long for ten million whole commands and ten million changes of address.
+- That the optimized program agrees with the proofs. test/sweep_main.sh tries every width and step that rounds by multiplying, at the ties at each end of the field and around zero.
+- The speed, in native code only. test/bench_main.sh allows 20 s for 200 million reads and writes, and test/bench_whole.sh as long for ten million whole commands and ten million changes of address.
 
 Checked at run time: that a frame is six bytes, wherever your program doesn't prove it.
 

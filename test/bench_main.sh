@@ -1,8 +1,5 @@
 #!/bin/sh
 # Runs the optimized benchmark, which checks what it reads. The spec allows seconds for tens of
 # millions of reads and writes, and this does 200 million.
-set -e
-folder=$(mktemp -d)
-trap 'rm -r "$folder"' EXIT
-stet build bench/main.stet -o "$folder/bench"
-timeout 20 "$folder/bench"
+. test/support/native.sh
+build_and_run bench/main.stet 20
