@@ -3,32 +3,10 @@
 // output, and the times to the log.
 //
 //     traffic [FRAMES ROUNDS SEED]
-import railbits { IntField, Layout, ScaledField, frame_size }
+import railbits { Layout, ScaledField, frame_size }
 import random { Rng }
-import railbits/commands { Degrees, Kmh, Percent, Seconds, signal, throttle, turnout }
-
-type Order = throttle(ThrottleOrder) | signal(SignalOrder) | turnout(TurnoutOrder)
-
-data ThrottleOrder {
-  address: u16,
-  speed: Kmh,
-  ramp: Seconds,
-  headlight: Bool,
-  horn: Bool,
-  emergency_stop: Bool,
-}
-
-data SignalOrder {
-  address: u16,
-  red: Bool,
-  yellow: Bool,
-  green: Bool,
-  flashing: Bool,
-  speed_limit: Kmh,
-  brightness: Percent,
-}
-
-data TurnoutOrder { address: u16, thrown: Bool, trim: Degrees, travel: Seconds }
+import railbits/commands { Command, Kind, Kmh, signal, throttle, turnout }
+import ./random_commands { any_command, any_value }
 
 type Reading = Decimal(3)
 
@@ -41,46 +19,17 @@ data Sensors {
 
 data Sample { voltage: Reading, current: Reading, heat: Reading, tilt: Reading }
 
-// One value in a hundred is too large for its field.
-fn any_int(edit rng: Rng, field: IntField) -> u16 {
-  u16(rng.below(field.max() + 1) + if rng.chance(0.01) { field.max() + 1 } else { 0 })
-}
-
-// Most values lie between two steps, and one in a hundred is past one of the field's ends.
-fn any_value<Q: Decimal>(edit rng: Rng, field: ScaledField<Q>) -> Q {
-  (lowest, highest) = (field.min().units, field.max().units)
-  if not rng.chance(0.01) { return Q.units(rng.between(lowest, highest)) }
-  excess = field.step.units + rng.below(highest - lowest)
-  Q.units(if rng.chance(0.5) { highest + excess } else { lowest - excess })
-}
-
-fn any_order(edit rng: Rng) -> Order {
-  address = any_int(edit rng, throttle.address)
-  match rng.below(10) {
-    0..=6 => :throttle(ThrottleOrder {
-      address,
-      speed: any_value(edit rng, throttle.speed),
-      ramp: any_value(edit rng, throttle.ramp),
-      headlight: rng.chance(0.5),
-      horn: rng.chance(0.5),
-      emergency_stop: rng.chance(0.5),
-    })
-    7..=8 => :signal(SignalOrder {
-      address,
-      red: rng.chance(0.5),
-      yellow: rng.chance(0.5),
-      green: rng.chance(0.5),
-      flashing: rng.chance(0.5),
-      speed_limit: any_value(edit rng, signal.speed_limit),
-      brightness: any_value(edit rng, signal.brightness),
-    })
-    else => :turnout(TurnoutOrder {
-      address,
-      thrown: rng.chance(0.5),
-      trim: any_value(edit rng, turnout.trim),
-      travel: any_value(edit rng, turnout.travel),
-    })
+// Most commands are throttles, and one address in a hundred is too large.
+fn next_command(edit rng: Rng) -> Command {
+  address_count = throttle.address.max() + 1
+  address = rng.below(address_count) + if rng.chance(0.01) { address_count } else { 0 }
+  kind: Kind = match rng.below(10) {
+    0..=6 => :throttle
+    7..=8 => :signal
+    else => :turnout
   }
+
+  any_command(edit rng, kind, address, :rough)
 }
 
 // The fields lie end to end. Each is more than eight bits wide, so it crosses a byte boundary.
@@ -98,19 +47,19 @@ fn any_sensors(edit rng: Rng) -> Sensors {
 
 fn any_sample(edit rng: Rng, sensors: Sensors) -> Sample {
   Sample {
-    voltage: any_value(edit rng, sensors.voltage),
-    current: any_value(edit rng, sensors.current),
-    heat: any_value(edit rng, sensors.heat),
-    tilt: any_value(edit rng, sensors.tilt),
+    voltage: any_value(edit rng, sensors.voltage, :rough),
+    current: any_value(edit rng, sensors.current, :rough),
+    heat: any_value(edit rng, sensors.heat, :rough),
+    tilt: any_value(edit rng, sensors.tilt, :rough),
   }
 }
 
 // Returns how many values were refused.
-fn write_commands(edit buffer: [u8], orders: [Order]) -> Int {
+fn write_commands(edit buffer: [u8], sent: [Command]) -> Int {
   var refused = 0
-  for index, order in orders {
+  for index, command in sent {
     edit frame = buffer[index * frame_size..(index + 1) * frame_size]
-    match order {
+    match command {
       :throttle(wanted) => {
         commands.begin(edit frame, :throttle)
         throttle.address.set(edit frame, wanted.address) catch _ { refused += 1 }
@@ -237,7 +186,7 @@ fn main() -> u8 {
   (frame_count, rounds) = (numbers[0], numbers[1])
   var rng = random.new(numbers[2])
   sensors = any_sensors(edit rng)
-  orders = List.filled_by(frame_count, _ => any_order(edit rng))
+  sent = List.filled_by(frame_count, _ => next_command(edit rng))
   samples = List.filled_by(frame_count, _ => any_sample(edit rng, sensors))
 
   var buffer = List.filled(frame_count * frame_size, u8(0))
@@ -251,7 +200,7 @@ fn main() -> u8 {
 
   for round in 0..rounds {
     change = Kmh.units(if round % 2 == 0 { 10_100 } else { -10_100 })
-    passes[0].run(() => write_commands(edit buffer, orders))
+    passes[0].run(() => write_commands(edit buffer, sent))
     passes[1].run(() => read_commands(buffer))
     passes[2].run(() => change_speeds(edit buffer, change))
     passes[3].run(() => write_samples(edit buffer, sensors, samples))

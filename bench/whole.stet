@@ -1,46 +1,18 @@
 // Times ten million whole commands, written to one packed buffer and read back, and then ten
 // million changes of address. It exits with 1 if any command reads back wrong.
-import railbits { ScaledField, frame_size }
+import railbits { frame_size }
 import random { Rng }
-import railbits/commands {
-  Command, SignalCommand, ThrottleCommand, TurnoutCommand, signal, throttle, turnout,
-}
+import railbits/commands { Command, Kind, SignalCommand, ThrottleCommand, TurnoutCommand, throttle }
+import ./random_commands { any_command }
 
 const command_count = 100_000
 const rounds = 100
 
-// Each value is a whole number of steps, so that it reads back exactly.
-fn any_step<Q: Decimal>(edit rng: Rng, field: ScaledField<Q>) -> Q {
-  Q.units(rng.between(field.steps.min(), field.steps.max()) * field.step.units)
-}
-
-fn any_command(edit rng: Rng) -> Command {
+// The three kinds are equally likely, and every command reads back exactly.
+fn next_command(edit rng: Rng) -> Command {
   address = rng.between(0, throttle.address.max())
-  match rng.below(3) {
-    0 => :throttle(ThrottleCommand {
-      address,
-      speed: any_step(edit rng, throttle.speed),
-      ramp: any_step(edit rng, throttle.ramp),
-      headlight: rng.chance(0.5),
-      horn: rng.chance(0.5),
-      emergency_stop: rng.chance(0.5),
-    })
-    1 => :signal(SignalCommand {
-      address,
-      red: rng.chance(0.5),
-      yellow: rng.chance(0.5),
-      green: rng.chance(0.5),
-      flashing: rng.chance(0.5),
-      speed_limit: any_step(edit rng, signal.speed_limit),
-      brightness: any_step(edit rng, signal.brightness),
-    })
-    else => :turnout(TurnoutCommand {
-      address,
-      thrown: rng.chance(0.5),
-      trim: any_step(edit rng, turnout.trim),
-      travel: any_step(edit rng, turnout.travel),
-    })
-  }
+  kind = Kind.all[rng.below(3)]
+  any_command(edit rng, kind, address, :exact)
 }
 
 fn with_address(command: Command, address: Int) -> Command {
@@ -76,7 +48,7 @@ fn time_readdressing(edit buffer: [u8], sent: [Command]) -> Int {
 
 fn main() -> u8 {
   var rng = random.new(1), buffer = List.filled(command_count * frame_size, u8(0)), wrong = 0
-  sent = List.filled_by(command_count, _ => any_command(edit rng))
+  sent = List.filled_by(command_count, _ => next_command(edit rng))
   start = Clock.monotonic()
   for round in 0..rounds {
     buffer.fill(u8(round))
