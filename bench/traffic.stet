@@ -2,6 +2,9 @@
 // layout of its own that's only known at run time. The totals of what it read go to standard
 // output, and the times to the log.
 //
+// Don't copy this for a sender. It times just the views, so it never seals a frame, and a receiver
+// would refuse nearly all of them as damaged. A sender uses `commands.write`, as the demo does.
+//
 //     traffic [FRAMES ROUNDS SEED]
 import railbits { Layout, ScaledField, frame_size }
 import random { Rng }
@@ -54,7 +57,8 @@ fn any_sample(edit rng: Rng, sensors: Sensors) -> Sample {
   }
 }
 
-// Returns how many values were refused.
+// Returns how many values were refused. It leaves each frame unsealed, and carries on after a
+// refusal, so the frames aren't fit to send.
 fn write_commands(edit buffer: [u8], sent: [Command]) -> Int {
   var refused = 0
   for index, command in sent {
@@ -121,7 +125,7 @@ fn read_commands(buffer: [u8]) -> Int {
   total
 }
 
-// Returns how many of the new speeds were refused.
+// Returns how many of the new speeds were refused. It doesn't seal the frames either.
 fn change_speeds(edit buffer: [u8], change: Kmh) -> Int {
   var refused = 0
   for at in 0..buffer.size by frame_size {
@@ -161,14 +165,17 @@ fn read_samples(buffer: [u8], sensors: Sensors) -> Int {
   total.units
 }
 
-// One of a round's passes over the buffer, with its answers and times added up over all rounds.
-type Pass { name: Text, total: Int = 0, elapsed: Duration = 0s }
-
-fn Pass.run(edit self, work: fn() -> Int) {
-  start = Clock.monotonic()
-  @total += work()
-  @elapsed += Clock.monotonic() - start
+// A round makes these passes over the buffer, in this order.
+table Pass       | title: Str {
+  write_commands | "write commands"
+  read_commands  | "read commands"
+  change_speeds  | "change speeds"
+  write_samples  | "write samples"
+  read_samples   | "read samples"
 }
+
+// A pass's answers and times, added up over all rounds.
+type Tally { pass: Pass, total: Int = 0, elapsed: Duration = 0s }
 
 fn main() -> u8 {
   args = Env.args()
@@ -190,26 +197,26 @@ fn main() -> u8 {
   samples = List.filled_by(frame_count, _ => any_sample(edit rng, sensors))
 
   var buffer = List.filled(frame_count * frame_size, u8(0))
-  var passes = [
-    Pass { name: "write commands" },
-    Pass { name: "read commands" },
-    Pass { name: "change speeds" },
-    Pass { name: "write samples" },
-    Pass { name: "read samples" },
-  ]
-
+  var tallies = Pass.all.map(pass => Tally { pass })
   for round in 0..rounds {
     change = Kmh.units(if round % 2 == 0 { 10_100 } else { -10_100 })
-    passes[0].run(() => write_commands(edit buffer, sent))
-    passes[1].run(() => read_commands(buffer))
-    passes[2].run(() => change_speeds(edit buffer, change))
-    passes[3].run(() => write_samples(edit buffer, sensors, samples))
-    passes[4].run(() => read_samples(buffer, sensors))
+    for edit tally in tallies {
+      start = Clock.monotonic()
+      tally.total += match tally.pass {
+        :write_commands => write_commands(edit buffer, sent)
+        :read_commands => read_commands(buffer)
+        :change_speeds => change_speeds(edit buffer, change)
+        :write_samples => write_samples(edit buffer, sensors, samples)
+        :read_samples => read_samples(buffer, sensors)
+      }
+
+      tally.elapsed += Clock.monotonic() - start
+    }
   }
 
-  for pass in passes {
-    Console.print("{pass.name}: {pass.total}")
-    Log.line("{pass.name} took {pass.elapsed.ms()} ms")
+  for tally in tallies {
+    Console.print("{tally.pass.title}: {tally.total}")
+    Log.line("{tally.pass.title} took {tally.elapsed.ms()} ms")
   }
 
   0
