@@ -153,7 +153,7 @@ These are proved for every layout and frame:
 - `seal` stores the CRC and changes no other bit, and `is_intact` is true exactly when that CRC is stored. A sealed frame with one bit flipped isn't intact.
 - Getting, setting, sealing, checking and the commands' five calls never allocate, and never panic on six bytes. Adding a field never panics, and nor do `kind_of`, `read` and `readdress` on bytes of any size.
 
-The proofs have limits. They cover one Decimal type for each number of places from 0 to 18, and yours differs from one of those only by its name. They assume that a float division, which the compiler tries for every step that uses it, gives the same answers when your program runs. That nothing allocates is checked in the native code that's built here, and not in your program or in JavaScript. A frame's size is checked at run time, wherever your program doesn't prove it.
+The proofs have limits. They cover one Decimal type for each number of places from 0 to 18, and yours differs from one of those only by its name. They assume that a float division, which the compiler tries for every step that uses it, gives the same answers when your program runs. That nothing allocates is checked in the native code that's built here, and not in your program or in JavaScript. A frame's size is checked at run time, wherever your program doesn't prove it. A claim of your own that rests on `write` may not be provable, because two of the package's proofs can stall when your program repeats them, though `stet prove deps` passes.
 
 These are only tested:
 - Each command's fields have the places, signs and steps in the table, and its check has that pattern and start.
